@@ -1,0 +1,108 @@
+// Works out what was produced and drained from one scan to the next. A file is known by its inode,
+// and its name never gets this far, so a rename has nothing here to change.
+import system
+
+// One sparse file can have a size near the largest Int, so totals are wider.
+pub type ByteCount = i128 where it >= 0
+pub type FileSize = Int where it >= 0
+
+pub data Inode { device: Int, number: Int }
+
+// What a scan saw of one file.
+pub data Sighting {
+  size: FileSize,
+  // Its birth time, if the system tells. A new file often gets the inode of one just removed.
+  created: Int? = none,
+  changed: system.FileTime,
+}
+
+// A scan is complete if no file can have slipped past it by being renamed.
+pub data Scan { files: Map<Inode, Sighting>, is_complete: Bool }
+
+pub data Flow { produced: ByteCount = 0, drained: ByteCount = 0 }
+
+// The files that are in the folder, or may still be.
+pub type Ledger { pub readonly files: Map<Inode, Sighting>, pub readonly backlog: ByteCount }
+  claim @backlog == @files.values().sum(file => file.size)
+
+pub fn Ledger.new() -> Ledger { Ledger { files: Map(), backlog: 0 } }
+
+fn is_same_file(earlier: Sighting, later: Sighting) -> Bool {
+  claim result == not (earlier.created is some(a) and later.created is some(b) and a != b)
+
+  earlier.created is none or later.created is none or earlier.created == later.created
+}
+
+// Whether `files` has this very file, with at least as many bytes.
+spec fn covers(files: Map<Inode, Sighting>, inode: Inode, file: Sighting) -> Bool {
+  files.get(inode) is some(other) and is_same_file(file, other) and other.size >= file.size
+}
+
+pub fn Ledger.record(edit self, scan: Scan) -> Flow {
+  spec nothing_was_added = every inode, file in scan.files { covers(old @files, inode, file) }
+  spec nothing_was_removed = every inode, file in old @files {
+    covers(scan.files, inode, file) or (not scan.is_complete and not scan.files.has(inode))
+  }
+
+  // Nothing counts as production unless a file is new or has grown.
+  claim if nothing_was_added { result.produced == 0 }
+
+  // Nothing counts as drainage unless a file has shrunk, has been replaced, or is missing from a
+  // complete scan.
+  claim if nothing_was_removed { result.drained == 0 }
+
+  // Every byte is accounted for.
+  claim @backlog == old @backlog + result.produced - result.drained
+  claim every inode: Inode {
+    @files.get(inode)
+      == if scan.files.has(inode) or scan.is_complete {
+        scan.files.get(inode)
+      } else {
+        (old @files).get(inode)
+      }
+  }
+
+  var flow = Flow {}
+  for inode, later in scan.files {
+    invariant if nothing_was_added { flow.produced == 0 }
+    invariant if nothing_was_removed { flow.drained == 0 }
+    invariant every key: Inode {
+      @files.get(key)
+        == if scan.files.has(key) and not _rest.has(key) {
+          scan.files.get(key)
+        } else {
+          (old @files).get(key)
+        }
+    }
+
+    earlier = @files.get(inode)
+    earlier_size = earlier?.size else 0
+    kept = if earlier is some(file) and is_same_file(file, later) {
+      min(file.size, later.size)
+    } else {
+      0
+    }
+
+    flow.produced += later.size - kept
+    flow.drained += earlier_size - kept
+    @backlog += later.size - earlier_size
+    @files[inode] = later
+  }
+
+  if scan.is_complete {
+    @files.retain((inode, _) => scan.files.has(inode))
+    remaining = total_size(@files)
+    flow.drained += @backlog - remaining
+    @backlog = remaining
+  }
+
+  flow
+}
+
+fn total_size(files: Map<Inode, Sighting>) -> ByteCount {
+  claim result == files.values().sum(file => file.size)
+
+  var total: ByteCount = 0
+  for _, file in files { total += file.size }
+  total
+}

@@ -1,0 +1,46 @@
+import system
+
+// Each file is its inode's number, its size and its birth time.
+fn scan_of(files: [(Int, FileSize, Int?)], is_complete: Bool = true) -> Scan {
+  changed = system.FileTime.from_seconds(0)
+  sightings = Map.of(files, ((number, size, created)) => {
+    (Inode { device: 1, number }, Sighting { size, created, changed })
+  })
+
+  Scan { files: sightings, is_complete }
+}
+
+test "growth and new files are production, and shrinking and removal are drainage" {
+  var ledger = Ledger.new()
+  expect ledger.record(scan_of([(1, 100, 5), (2, 50, 6), (3, 9, 7)])) == Flow { produced: 159 }
+  expect ledger.record(scan_of([(1, 130, 5), (2, 40, 6), (4, 1, 8)]))
+    == Flow { produced: 31, drained: 19 }
+  expect ledger.backlog == 171
+}
+
+test "a file that an incomplete scan missed isn't drained, or produced when it turns up" {
+  var ledger = Ledger.new()
+  _ = ledger.record(scan_of([(1, 100, 5)]))
+  expect ledger.record(scan_of([], is_complete: false)) == Flow {} and ledger.backlog == 100
+  expect ledger.record(scan_of([(1, 100, 5)])) == Flow {}
+  expect ledger.record(scan_of([])) == Flow { drained: 100 } and ledger.backlog == 0
+}
+
+test "a new file that reuses an inode isn't taken for the old one" {
+  var ledger = Ledger.new()
+  _ = ledger.record(scan_of([(1, 100, 5)]))
+  expect ledger.record(scan_of([(1, 100, 6)])) == Flow { produced: 100, drained: 100 }
+}
+
+test "a file stays the same one when its birth time becomes known, or unknown" {
+  var ledger = Ledger.new()
+  _ = ledger.record(scan_of([(1, 100, none)]))
+  expect ledger.record(scan_of([(1, 100, 5)])) == Flow {}
+  expect ledger.record(scan_of([(1, 100, none)])) == Flow {}
+}
+
+test "the largest files add up" {
+  var ledger = Ledger.new()
+  _ = ledger.record(scan_of([(1, Int.max_value(), 5), (2, Int.max_value(), 6)]))
+  expect ledger.backlog == i128(Int.max_value()) * 2
+}
