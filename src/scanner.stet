@@ -1,16 +1,36 @@
 // Finds every file below the staging folder, while other programs change it.
+//
+// A walk misses a file that's renamed from a place that it hasn't reached to one that it has
+// passed. So a scan watches each folder that it lists, and afterward examines the names that have
+// arrived, until there are no more. Only then is it complete.
 import file_details
 import io
 import system
 import unix
+import ./arrivals { Arrivals, join }
 import ./ledger { Inode, Scan, Sighting }
 
+// A scan follows arrivals for this long, or for as long as its walks took if that's longer.
+const min_follow_time = 100ms
+
+// The system's queue of changes is limited, so it's also read on the way through a large folder.
+const names_between_reads = 500
+
+pub type Scanner { top: Path, arrivals: Arrivals }
+
+pub fn Scanner.open(top: Path) -> Scanner { Scanner { top, arrivals: Arrivals.open(top) } }
+
 // `known` has what earlier scans saw, which saves opening the files that haven't changed.
-pub fn scan(top: Path, known: Map<Inode, Sighting>) -> Scan {
-  folder = io.Folder.open_to_read(top)
-  var search = Search { top: folder, known }
-  search.walk(search.visit(folder, ""))
-  Scan { files: take search.files, is_complete: true }
+pub fn Scanner.scan(edit self, known: Map<Inode, Sighting>) -> Scan {
+  top = io.Folder.open_to_read(@top)
+  var search = Search { top, known }
+  is_complete = search.run(edit @arrivals) catch e {
+    @arrivals.reset()
+    fail e
+  }
+
+  @arrivals.reset()
+  Scan { files: take search.files, is_complete }
 }
 
 // One scan in progress. Its paths are relative to `top`, which is "".
@@ -20,9 +40,40 @@ type Search {
   files: Map<Inode, Sighting> = Map(),
 }
 
-fn Search.walk(edit self, take pending: List<Text>) {
+// Returns whether the scan is complete.
+fn Search.run(edit self, edit watched: Arrivals) -> Bool {
+  started = Clock.monotonic()
+
+  // On a network disk, another machine's renames aren't reported. One can't fool both walks.
+  for _ in 0..2 {
+    subfolders = @visit(@top, "", edit watched)
+    @walk(subfolders, edit watched)
+  }
+
+  now = Clock.monotonic()
+  @follow_arrivals(edit watched, deadline: now + max(now - started, min_follow_time))
+}
+
+fn Search.follow_arrivals(edit self, edit watched: Arrivals, deadline: MonotonicTime) -> Bool {
+  loop {
+    is_up_to_date = watched.collect()
+    paths = watched.take_paths()
+    if is_up_to_date and paths.is_empty() { return not watched.has_missed_some }
+    if Clock.monotonic() >= deadline { return false }
+
+    for path in paths {
+      kind = @examine(@top, path) catch e {
+        if has_vanished(e.reason) { none } else { fail e }
+      }
+
+      if kind == :folder { @walk([path], edit watched) }
+    }
+  }
+}
+
+fn Search.walk(edit self, take pending: List<Text>, edit watched: Arrivals) {
   while pending.pop() is some(path) {
-    subfolders = @visit(@top.subfolder(path), path) catch e {
+    subfolders = @visit(@top.subfolder(path), path, edit watched) catch io.Error(e) {
       if not can_skip(path, e.reason) { fail e }
       continue
     }
@@ -40,17 +91,15 @@ fn can_skip(folder: Str, reason: system.FsError) -> Bool {
 fn has_vanished(reason: system.FsError) -> Bool { reason is :missing | :not_folder | :link }
 
 // Examines what's directly in a folder, and returns the paths of its subfolders.
-fn Search.visit(edit self, folder: io.Folder, path: Str) -> List<Text> {
+fn Search.visit(edit self, folder: io.Folder, path: Str, edit watched: Arrivals) -> List<Text> {
+  watched.watch(path)
   var subfolders = List<Text>()
-  for name in folder.list_names() {
+  for index, name in folder.list_names() {
+    if index % names_between_reads == 0 { watched.collect() }
     if @examine(folder, name) == :folder { subfolders.push(join(path, name)) }
   }
 
   subfolders
-}
-
-fn join(folder: Str, name: Str) -> Text {
-  if folder == "" { name } else { "{folder}/{name}" }
 }
 
 // Records the entry if it's a regular file. Returns its kind, or none if it has vanished.

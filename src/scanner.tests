@@ -1,16 +1,28 @@
+import clock { FakeClock }
 import file_details
 import io
-import system { FakeDisk }
+import sim
+import system { Disks, FakeDisk }
 import tasks
-import unix { FileIdentity }
+import unix { FakeWatch, FileIdentity }
+import ./arrivals { OutOfWatches }
 
-with Fs, Disk, FileInfo, FileControl = FakeDisk.new()
+with Fs, Disk, Disks, FileInfo, FileControl = FakeDisk.new(), Watch = FakeWatch.new()
 
 fn stage(path: Str, size: Size) { Fs.files["stage/{path}"] = List.filled(size, u8(0)) }
 
 fn Scan.sizes(self) -> List<Int> { @files.map((_, file) => Int(file.size)).sorted() }
 
-fn scan_stage(known: Map<Inode, Sighting> = Map()) -> Scan { scan("stage", known) }
+fn open_scanner() -> Scanner {
+  // A real read of changes that are already queued returns at once. By default a fake one is late.
+  sim.set_max_delay(0ms)
+  Scanner.open("stage")
+}
+
+fn scan_stage(known: Map<Inode, Sighting> = Map()) -> Scan {
+  var scanner = open_scanner()
+  scanner.scan(known)
+}
 
 test "files count at any depth, whatever their names" {
   stage("a", 1)
@@ -58,4 +70,124 @@ test "a file's birth time is only read again once the file has changed" {
   io.rename("stage/a", "stage/b")
   FileInfo.id_of.answer_next(:ok(FileIdentity { mount: 1, created: 78 }))
   expect scan_stage(first.files).files.values().map(file => file.created) == [78]
+}
+
+type Meddling = wait | rename(from: Text, to: Text) | remove(Text)
+
+// Stands for another program, which takes one step just before each look that a scan takes.
+type Meddler { steps: List<Meddling> }
+
+Meddler is FileInfo {
+  fn stat(edit self, at: system.At, follow: Bool) -> FileInfo.stat {
+    if not @steps.is_empty() {
+      meddle(@steps.remove(0)) catch e { panic("{e}") }
+    }
+
+    FileInfo.stat(at, follow)
+  }
+
+  forward stat_of, id_of, read_folder, read_names, open_parent, read_link_in, disk_space
+  forward get_attribute, read_attributes, check_access, has_writer_in, real_path_of, take_cause
+  forward forget_causes, are_new_files_private
+}
+
+// A method of FileInfo can't wait, as `io.rename` does.
+fn meddle(step: Meddling) {
+  top = io.Folder.open_to_edit("stage")
+  outcome = match step {
+    :wait => return
+    :rename(from, to) => top.with_parent(from, (source, old_name) => {
+      top.with_parent(to, (target, new_name) => {
+        FileControl.rename_new_in(source.handle, old_name, target.handle, new_name) is :done
+      })
+    })
+    :remove(path) => top.with_parent(path, (folder, name) => {
+      FileControl.remove_in(folder.handle, name) is :done
+    })
+  }
+
+  expect outcome
+}
+
+fn scan_during(steps: List<Meddling>) -> Scan {
+  with FileInfo = Meddler { steps } { scan_stage() }
+}
+
+// The last of the things that move is a folder with a file in it.
+type Mover = Int where 0 <= it < 3
+
+table Place | prefix: Str {
+  first     | "a"
+  last      | "z"
+  in_early  | "early/"
+  in_late   | "late/"
+  in_deep   | "late/deep/"
+}
+
+test "no renames during a scan can hide a file" (moves: List<(Mover, Place)?>) {
+  for folder in ["early", "late/deep"] { io.make_folders(system.any_path("stage/{folder}")) }
+  stage("0", 1)
+  stage("1", 2)
+  stage("2/inner", 3)
+  var paths: List<Text> = ["0", "1", "2"], steps = List<Meddling>()
+  for index, move in moves {
+    if move is some((mover, place)) {
+      target = "{place.prefix}{index}-moved"
+      steps.push(:rename(replace(edit paths[mover], target), target))
+    } else {
+      steps.push(:wait)
+    }
+  }
+
+  found = scan_during(steps)
+  expect found.is_complete and found.sizes() == [1, 2, 3]
+}
+
+test "files and folders that vanish midway don't spoil a scan" {
+  stage("a", 1)
+  stage("b", 2)
+  stage("c/d", 3)
+  waits = List.filled(each(0..12), Meddling.wait)
+  found = scan_during(waits + [:remove("b"), :remove("c/d"), :remove("c")])
+  expect found.is_complete and found.sizes().has(1)
+}
+
+test "a scan gives up on a file that never stops being renamed, and says so"
+    with Clock = FakeClock { step: 10 } {
+  stage("0", 1)
+  found = scan_during(List.filled_by(1000, i => Meddling.rename("{i}", "{i + 1}")))
+  expect not found.is_complete
+}
+
+// A network disk, where inotify doesn't hear of another machine's changes.
+data DeafWatch {}
+
+DeafWatch is Watch {
+  fn read(self, _watcher: unix.Watcher) -> Watch.read { :timed_out }
+  forward open, add, add_tree, remove, close
+}
+
+test "one rename by another machine can't hide a file" with Watch = DeafWatch {} {
+  stage("early/a", 1)
+  stage("late/b", 2)
+  step: Meddling =
+    each(:rename("early/a", "late/c"), :rename("late/b", "early/c"), :rename("late", "x"))
+  expect scan_during(List.filled(each(0..12), Meddling.wait) + [step]).sizes() == [1, 2]
+}
+
+test "a scan during which changes were lost is incomplete, and the next one isn't" {
+  stage("a", 1)
+  var scanner = open_scanner()
+  Watch.emit(-1, :events_lost, false, 0, [])
+  expect not scanner.scan(Map()).is_complete
+  expect scanner.scan(Map()).is_complete
+}
+
+test "running out of watches fails the scan, and gives them back" {
+  stage("a/b", 1)
+  Fs.max_watches = 1
+  var scanner = open_scanner()
+  expect scanner.scan(Map()) fails OutOfWatches {}
+  io.remove_tree("stage/a")
+  expect scanner.scan(Map()).is_complete
 }
