@@ -1,0 +1,86 @@
+// Estimates the filling and draining rates from recent scans, and projects the backlog.
+import ./ledger { ByteCount, Flow }
+
+pub type Span = Duration where it >= 0s
+
+// The bytes that came or went between two scans.
+data Sample { time: Span, bytes: ByteCount }
+
+// The latest samples, as few as cover `span`.
+type Window { span: Span, samples: List<Sample> = [] }
+
+fn Window.add(edit self, sample: Sample) {
+  claim @samples.last() == sample
+
+  @samples.push(sample)
+  var covered = @time()
+  while @samples.size > 1 and covered - @samples[0].time >= @span {
+    covered -= @samples.remove(0).time
+  }
+}
+
+fn Window.time(self) -> Duration {
+  var total = 0s
+  for sample in @samples { total += sample.time }
+  total
+}
+
+fn Window.bytes_per_second(self) -> ByteCount {
+  var total: ByteCount = 0
+  for sample in @samples { total += sample.bytes }
+  micros = @time().micros()
+  if micros > 0 { total * 1_000_000 / micros } else { 0 }
+}
+
+fn Window.largest(self) -> ByteCount {
+  claim every sample in @samples { sample.bytes <= result }
+
+  var most: ByteCount = 0
+  for sample in @samples { most = max(most, sample.bytes) }
+  most
+}
+
+pub type Forecast {
+  lookahead: Span,
+  // This only covers time in which the converter ran, so that a pause doesn't make it look slow.
+  filling: Window,
+  draining: Window,
+  // What arrived during the latest pause, such as the rest of a write that was under way.
+  late_bytes: ByteCount = 0,
+  was_running: Bool = false,
+}
+
+pub fn Forecast.new(window: Span, lookahead: Span) -> Forecast {
+  Forecast { lookahead, filling: Window { span: window }, draining: Window { span: window } }
+}
+
+// Notes what happened in the `time` since the scan before.
+pub fn Forecast.record(edit self, time: Span, flow: Flow, is_running: Bool) {
+  claim if is_running { @filling.samples.last()?.bytes == flow.produced }
+  claim if not is_running { @filling == old @filling and @late_bytes >= flow.produced }
+
+  @draining.add(Sample { time, bytes: flow.drained })
+  if is_running {
+    @filling.add(Sample { time, bytes: flow.produced })
+  } else {
+    if @was_running { @late_bytes = 0 }
+    @late_bytes += flow.produced
+  }
+
+  @was_running = is_running
+}
+
+// Both rates are in bytes per second.
+pub fn Forecast.fill_rate(self) -> ByteCount { @filling.bytes_per_second() }
+pub fn Forecast.drain_rate(self) -> ByteCount { @draining.bytes_per_second() }
+
+// Returns what the backlog could reach if the converter isn't paused now.
+pub fn Forecast.project(self, backlog: ByteCount) -> ByteCount {
+  // There's room for the converter to repeat any recent step, and for the writes that outlast a
+  // pause, even if the carrier stops dead.
+  claim result >= backlog + @late_bytes
+  claim every sample in @filling.samples { result >= backlog + sample.bytes + @late_bytes }
+
+  net_rate = max(@fill_rate() - @drain_rate(), 0)
+  backlog + @filling.largest() + @late_bytes + net_rate * @lookahead.micros() / 1_000_000
+}
