@@ -1,10 +1,13 @@
 // The command that fills the staging folder, along with every process that it starts.
 import exec
 import system
+import unix
 
 pub type Converter { child: exec.Child }
 
 pub data CannotStart { reason: system.FsError }
+
+pub data CannotSignal { reason: system.FsError }
 
 pub type Exit = exited(u8) | killed(signal_number: Int)
 
@@ -24,6 +27,18 @@ pub fn Converter.start(command: exec.Command) -> Converter {
     :started(child) => Converter { child }
     :not_runnable => fail CannotStart { reason: :invalid }
     :failed(reason) => fail CannotStart { reason }
+  }
+}
+
+// SIGSTOP can't be caught or ignored, as SIGTSTP can.
+pub fn Converter.pause(self) { @signal_group(:stop) }
+
+pub fn Converter.resume(self) { @signal_group(:cont) }
+
+fn Converter.signal_group(self, signal: unix.SignalKind) {
+  // A group that's missing has just ended, which `wait` will tell.
+  if Exec.signal(@child, signal, true) is :failed(reason) and reason is not :missing | :closed {
+    fail CannotSignal { reason }
   }
 }
 

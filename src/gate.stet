@@ -1,0 +1,49 @@
+// Owns the converter, and starts, pauses and resumes it as the policy says.
+import exec
+import tasks
+import ./converter { Converter, Exit }
+import ./policy { Marks, Reading, State }
+
+pub type Gate {
+  command: exec.Command,
+  pub readonly marks: Marks,
+  pub readonly state: State = :starting,
+  child: Converter? = none,
+}
+
+pub fn Gate.new(take command: exec.Command, marks: Marks) -> Gate { Gate { command, marks } }
+
+// `reading` is none if the folder couldn't be scanned. Writing to the log can block, so
+// `announce` is only called while the converter isn't running.
+pub fn Gate.steer(edit self, reading: Reading?, announce: fn(State)) {
+  claim @state == policy.next_state(old @state, reading, @marks) and @marks == old @marks
+
+  // A converter that's paused for backlog isn't let go until usage is below the low mark.
+  claim if old @state is :paused and not policy.is_below_low(reading, old @marks) {
+    Converter.resume never called and Converter.start never called
+  }
+
+  // What's done to the converter matches the state.
+  claim if succeeds and @state is not :running and @child is not none { Converter.pause called }
+  claim if succeeds and @state is :running and old @state is not :running {
+    Converter.resume called or Converter.start called
+  }
+
+  previous = @state
+  @state = policy.next_state(previous, reading, @marks)
+  if @state is not :running {
+    // This is repeated after every scan, in case someone else has sent SIGCONT.
+    if @child is some(child) { child.pause() }
+    if @state != previous { announce(@state) }
+  } else if previous is not :running {
+    announce(@state)
+    if @child is some(child) { child.resume() } else { @child = Converter.start(@command) }
+  }
+}
+
+// Waits for the converter to end. Returns none if the wait is canceled.
+pub fn Gate.wait(self) -> Exit? {
+  if @child is some(child) { return child.wait() }
+  _ = tasks.sleep(forever)
+  none
+}
