@@ -1,18 +1,49 @@
-// backpause [OPTIONS] PROGRAM [ARGUMENT...]
+// backpause --folder FOLDER --high SIZE --low SIZE [OPTIONS] PROGRAM [ARGUMENT...]
 //
 // Reads the command line, and turns the way that the run ended into an exit code.
 import cli
 import exec
 import io
-import ./converter { CannotStart, Converter }
+import ./converter { CannotSignal, CannotStart }
+import ./policy { Marks }
+import ./sizes { Mark }
+import ./supervisor { Settings }
+
+// The wrapper never creates, changes, moves or removes a file. Starting a program only could by
+// sending its output to one.
+claim never uses files except [files.read, exec.start]
+
+claim before exec.start(_, start) {
+  start.input is :inherit | :discard and start.output is :inherit and start.error is :inherit
+}
 
 // Runs PROGRAM, and pauses it while the folder that it fills has too large a backlog.
 data Options {
-  program: cli.Setting,  // the converter
-  arguments: cli.Rest,   // its arguments
+  folder: cli.File,           // the staging folder
+  high: Mark,                 // pause when the backlog is projected to pass this, such as 500G
+  low: Mark,                  // resume when the backlog is below this
+  interval: Period = 250ms,   // the wait between scans
+  lookahead: Allowance = 2s,  // how far to project the rates, beyond the next scan
+  window: Period = 30s,       // how far back the rates are measured
+  verbose: Bool,              // log every scan
+  program: cli.Setting,       // the converter
+  arguments: cli.Rest,        // its arguments
+} where low.bytes < high.bytes, "--low has to be below --high"
+
+Options is cli.Cli {
+  folder as "--folder FOLDER"
+  high as "--high SIZE"
+  low as "--low SIZE"
+  interval as "--interval TIME"
+  lookahead as "--lookahead TIME"
+  window as "--window TIME"
+  verbose as "-v --verbose"
+  program as "PROGRAM"
+  arguments as "ARGUMENT"
 }
 
-Options is cli.Cli { program as "PROGRAM", arguments as "ARGUMENT" }
+type Period = Duration where it > 0s, "has to be more than 0s"
+type Allowance = Duration where it >= 0s, "can't be negative"
 
 // The wrapper's own exit codes are those of env and timeout, which a converter is unlikely to use.
 const wrapper_failed: u8 = 125
@@ -26,12 +57,28 @@ fn main() -> u8 {
   }
 
   command = exec.any_program(options.program.setting(), options.arguments.texts())
-  child = Converter.start(command) catch CannotStart { reason } {
-    code = if reason is :missing { not_found } else { not_runnable }
-    return io.report(code, "backpause: can't run {options.program.text()}: {reason}")
+  settings = Settings {
+    marks: Marks { low: options.low.bytes, high: options.high.bytes },
+    interval: options.interval,
+    window: options.window,
+    lookahead: options.lookahead,
+    is_verbose: options.verbose,
   }
 
-  match child.wait() else panic("nothing cancels the wait") {
+  program = options.program.text()
+  exit = supervisor.run(options.folder.path(), command, settings) catch e {
+    return match e {
+      CannotStart { reason } => {
+        code = if reason is :missing { not_found } else { not_runnable }
+        io.report(code, "backpause: can't run {program}: {reason}")
+      }
+      CannotSignal { reason } =>
+        io.report(wrapper_failed, "backpause: can't signal {program}: {reason}")
+      else => io.report(wrapper_failed, "backpause: can't scan: {e}")
+    }
+  }
+
+  match exit {
     :exited(code) => code
     :killed(number) => u8(128 + number)
   }

@@ -1,34 +1,123 @@
 // These tests run the real main on a simulated machine. The scripts in test/ use real processes.
 import exec { Script }
-import server/scenarios { CommandResult, run_command }
+import io
+import sim
+import tasks
+import server/scenarios {
+  CommandResult, HostProcess, main_host, remove_file, run_command, start_command, write_file,
+}
 
-fn with_tool(scene: fn()) { scenarios.run(main, autostart: false, scene) }
+with scenarios
 
-test "the converter gets its arguments, and its output and exit code pass through" with scenarios {
+const marks = "--folder stage --high 1000 --low 500"
+
+fn with_tool(scene: fn()) {
+  // A real read of changes that are already queued returns at once. By default a fake one is late.
+  sim.set_max_delay(0ms)
+  scenarios.run(main, autostart: false, files: [("stage/.keep", "")], scene)
+}
+
+// Starts a run that scans once a second, and returns halfway to its second scan.
+fn start_run(length: Duration, options: Str = "") -> HostProcess {
+  Exec.register("convert", Script { steps: [:sleep(length)] })
+  process = start_command("{marks} --interval 1s {options} convert")
+  pass(500ms)
+  process
+}
+
+fn pass(time: Duration) { _ = tasks.sleep(time) }
+fn stage(name: Str, size: Size) { write_file("stage/{name}", List.filled(size, u8(0))) }
+fn is_stopped() -> Bool { Exec.signals.last() == :stop }
+
+fn rename(from: Path, to: Path) {
+  main_host().run_function(() => io.rename(from, to) catch e { panic("{e}") })
+}
+
+test "the converter gets its arguments, and its output and exit code pass through" {
   with_tool(() => {
     Exec.register("convert", Script { code: 7, steps: [:stdout("converted\n")] })
-    outcome = run_command("convert --high -x in.raw")
+    outcome = run_command("{marks} convert --high -x in.raw")
     expect outcome.exit_code == 7 and outcome.stdout == "converted\n"
     expect Exec.calls.last() == ["convert", "--high", "-x", "in.raw"]
   })
 }
 
-test "a converter that can't be run" with scenarios {
+test "the converter is paused ahead of the high mark, and resumed below the low one" {
   with_tool(() => {
-    Exec.only_scripts = true
-    Exec.register("notes.txt", Script { runnable: false })
-    expect run_command("nowhere") == CommandResult {
-      exit_code: 127,
-      stderr: "backpause: can't run nowhere: no such file or folder\n",
+    process = start_run(1h)
+    for number in 1..=8 {
+      expect not is_stopped()
+      stage("{number}", 100)
+      pass(1s)
     }
 
-    expect run_command("notes.txt").exit_code == 126
+    for number in 1..=4 {
+      expect is_stopped()
+      remove_file("stage/{number}")
+      pass(1s)
+    }
+
+    expect Exec.signals.last() == :cont
+    expect process.stderr() == """
+      backpause: running: backlog 0 B, projected 0 B, filling 0 B/s, draining 0 B/s
+      backpause: paused: backlog 800 B, projected 1.0 KiB, filling 100 B/s, draining 0 B/s
+      backpause: running: backlog 400 B, projected 634 B, filling 100 B/s, draining 33 B/s
+
+      """
   })
 }
 
-test "a mistake on the command line" with scenarios {
+test "files from before the run, and their renames, aren't in the rates" {
   with_tool(() => {
-    expect run_command("").exit_code == 125
+    stage("night/a.part", 900)
+    process = start_run(1h, "--verbose")
+    rename("stage/night/a.part", "stage/night/a")
+    pass(1s)
+    rename("stage/night", "stage/ready")
+    pass(1s)
+    line = "backpause: running: backlog 900 B, projected 900 B, filling 0 B/s, draining 0 B/s\n"
+    expect process.stderr() == line.repeat(3)
+  })
+}
+
+test "the converter is held while the folder can't be scanned" {
+  with_tool(() => {
+    stage("a", 700)
+    process = start_run(1h)
+    rename("stage", "away")
+    pass(3s)
+    expect is_stopped()
+    expect process.stderr().count("can't scan: \"stage\": no such file or folder") == 1
+    rename("away", "stage")
+    pass(1s)
+    expect Exec.signals.last() == :cont
+  })
+}
+
+test "a converter that can't be run" {
+  with_tool(() => {
+    Exec.only_scripts = true
+    Exec.register("notes.txt", Script { runnable: false })
+    outcome = run_command("{marks} nowhere")
+    expect outcome.exit_code == 127
+    expect outcome.stderr.ends_with("backpause: can't run nowhere: no such file or folder\n")
+    expect run_command("{marks} notes.txt").exit_code == 126
+  })
+}
+
+test "a mistake on the command line" {
+  with_tool(() => {
+    expect run_command("--folder typo --high 2 --low 1 convert") == CommandResult {
+      exit_code: 125,
+      stderr: "backpause: can't scan: \"typo\": no such file or folder\n",
+    }
+
+    for mistake in ["--low 1000", "--low 0", "--high lots", "--interval 0s", "--lookahead=-1s"] {
+      expect run_command("{marks} {mistake} convert").exit_code == 125
+    }
+
+    expect run_command(marks).exit_code == 125
     expect run_command("--help").stdout.contains("usage")
+    expect not Exec.calls.any(words => words[0] == "convert")
   })
 }
