@@ -94,6 +94,28 @@ test "the converter is held while the folder can't be scanned" {
   })
 }
 
+test "the report has the time lost, and an overshoot that comes with the last write" {
+  with_tool(() => {
+    stage("old", 1100)
+    process = start_run(2.75s)
+    pass(3s)
+    expect not Exec.calls.any(words => words[0] == "convert")
+    remove_file("stage/old")
+    pass(3.1s)
+    stage("last", 1300)
+    expect process.wait_for_exit(1s) == 0
+    expect process.stderr().ends_with("""
+      backpause: time lost: 4.00 s of 6.75 s, in 1 pause
+      backpause: largest overshoot: 300 bytes (300 B)
+      backpause: peak backlog: 1300 bytes (1.2 KiB)
+      backpause: final backlog: 1300 bytes (1.2 KiB)
+      backpause: produced: 1300 bytes (1.2 KiB)
+      backpause: drained: 1100 bytes (1.0 KiB)
+
+      """)
+  })
+}
+
 test "a converter that can't be run" {
   with_tool(() => {
     Exec.only_scripts = true

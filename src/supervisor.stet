@@ -9,6 +9,7 @@ import ./ledger { Ledger }
 import ./policy { Marks, Reading, State }
 import ./scanner { Scanner }
 import ./sizes
+import ./tally { Tally }
 
 pub data Settings { marks: Marks, interval: Span, window: Span, lookahead: Span, is_verbose: Bool }
 
@@ -18,6 +19,7 @@ type Supervisor {
   ledger: Ledger,
   forecast: Forecast,
   gate: Gate,
+  tally: Tally,
   scanned_at: MonotonicTime,
   scan_failure: Text? = none,  // why the latest scan failed, so that it's only logged once
 }
@@ -29,14 +31,33 @@ pub fn run(folder: Path, take command: exec.Command, settings: Settings) -> Exit
     ledger: Ledger.new(),
     forecast: Forecast.new(settings.window, settings.lookahead),
     gate: Gate.new(command, settings.marks),
+    tally: Tally.new(settings.marks.high, Clock.monotonic()),
     scanned_at: Clock.monotonic(),
   }
 
+  exit = supervisor.supervise()
+  supervisor.report()
+  exit
+}
+
+fn Supervisor.supervise(edit self) -> Exit {
   loop {
-    supervisor.step()
-    (exit, _) = tasks.race(() => supervisor.gate.wait(), () => tasks.sleep(settings.interval))
+    @step()
+    @tally.note_state(Clock.monotonic(), is_stopped: @gate.state is not :running)
+    (exit, _) = tasks.race(() => @gate.wait(), () => tasks.sleep(@settings.interval))
     if exit is some(status) { return status }
   }
+}
+
+fn Supervisor.report(edit self) {
+  @tally.note_state(Clock.monotonic(), is_stopped: false)
+
+  // The converter's last writes may be its largest overshoot.
+  _ = @measure() catch e {
+    log("can't scan, so the report is as of an earlier scan: {e}")
+  }
+
+  for line in @tally.report() { log(line) }
 }
 
 fn Supervisor.step(edit self) {
@@ -67,9 +88,13 @@ fn Supervisor.measure(edit self) -> Reading {
   elapsed = now - replace(edit @scanned_at, now)
 
   // What's found before the first complete scan has ended was there already.
-  if @gate.state is not :starting { @forecast.record(elapsed, flow, @gate.state is :running) }
+  if @gate.state is not :starting {
+    @forecast.record(elapsed, flow, @gate.state is :running)
+    @tally.note_flow(flow)
+  }
 
   backlog = @ledger.backlog
+  @tally.note_backlog(backlog)
   Reading { backlog, projected: @forecast.project(backlog), is_complete: scan.is_complete }
 }
 

@@ -1,0 +1,59 @@
+// Keeps the totals for the report at the end of a run.
+import ./ledger { ByteCount, Flow }
+import ./sizes
+
+pub type Tally {
+  high_mark: ByteCount,
+  started: MonotonicTime,
+  updated: MonotonicTime,
+  is_stopped: Bool = false,
+  time_lost: Duration = 0s,
+  pauses: Size = 0,
+  backlog: ByteCount = 0,
+  peak: ByteCount = 0,
+  total: Flow = Flow {},
+}
+
+pub fn Tally.new(high_mark: ByteCount, now: MonotonicTime) -> Tally {
+  Tally { high_mark, started: now, updated: now }
+}
+
+// Notes whether the converter is being kept from running, from `now` on.
+pub fn Tally.note_state(edit self, now: MonotonicTime, is_stopped: Bool) {
+  claim @time_lost == old @time_lost + if old @is_stopped { now - old @updated } else { 0s }
+  claim @updated == now and @is_stopped == is_stopped
+
+  if @is_stopped { @time_lost += now - @updated } else if is_stopped { @pauses += 1 }
+  @updated = now
+  @is_stopped = is_stopped
+}
+
+pub fn Tally.note_backlog(edit self, backlog: ByteCount) {
+  claim @overshoot() == max(old @overshoot(), backlog - @high_mark)
+
+  @backlog = backlog
+  @peak = max(@peak, backlog)
+}
+
+pub fn Tally.note_flow(edit self, flow: Flow) {
+  @total.produced += flow.produced
+  @total.drained += flow.drained
+}
+
+fn Tally.overshoot(self) -> ByteCount { max(@peak - @high_mark, 0) }
+
+// Covers the run up to the last `note_state`.
+pub fn Tally.report(self) -> List<Text> {
+  [
+    "time lost: {seconds(@time_lost)} of {seconds(@updated - @started)}, in "
+      + @pauses.with_noun("pause", "pauses"),
+    "largest overshoot: {exact(@overshoot())}",
+    "peak backlog: {exact(@peak)}",
+    "final backlog: {exact(@backlog)}",
+    "produced: {exact(@total.produced)}",
+    "drained: {exact(@total.drained)}",
+  ]
+}
+
+fn seconds(time: Duration) -> Text { "{time.float_seconds().to_fixed(2)} s" }
+fn exact(bytes: ByteCount) -> Text { "{bytes} bytes ({sizes.show(bytes)})" }
