@@ -1,6 +1,7 @@
 // The command that fills the staging folder, along with every process that it starts.
 import exec
 import system
+import tasks
 import unix
 
 pub type Converter { child: exec.Child }
@@ -34,6 +35,15 @@ pub fn Converter.start(command: exec.Command) -> Converter {
 pub fn Converter.pause(self) { @signal_group(:stop) }
 
 pub fn Converter.resume(self) { @signal_group(:cont) }
+
+// Passes `signal` on, and kills whatever is still running after `grace`.
+pub fn Converter.cancel(self, signal: unix.SignalKind, grace: Duration) {
+  // A stopped process only acts on a signal once it's continued. In this order, it can't get back
+  // to work between the two.
+  @signal_group(signal)
+  @resume()
+  if tasks.limit_waits(grace, () => @wait()) is none { _ = exec.stop(@child, :kill, 0s) }
+}
 
 fn Converter.signal_group(self, signal: unix.SignalKind) {
   // A group that's missing has just ended, which `wait` will tell.

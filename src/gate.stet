@@ -1,6 +1,7 @@
 // Owns the converter, and starts, pauses and resumes it as the policy says.
 import exec
 import tasks
+import unix
 import ./converter { Converter, Exit }
 import ./policy { Marks, Reading, State }
 
@@ -39,6 +40,10 @@ pub fn Gate.steer(edit self, reading: Reading?, announce: fn(State)) {
     announce(@state)
     if @child is some(child) { child.resume() } else { @child = Converter.start(@command) }
   }
+}
+
+pub fn Gate.cancel(self, signal: unix.SignalKind, grace: Duration) {
+  if @child is some(child) { child.cancel(signal, grace) }
 }
 
 // Waits for the converter to end. Returns none if the wait is canceled.

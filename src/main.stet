@@ -25,6 +25,7 @@ data Options {
   interval: Period = 250ms,   // the wait between scans
   lookahead: Allowance = 2s,  // how far to project the rates, beyond the next scan
   window: Period = 30s,       // how far back the rates are measured
+  grace: Allowance = 10s,     // how long a canceled converter has to exit
   verbose: Bool,              // log every scan
   program: cli.Setting,       // the converter
   arguments: cli.Rest,        // its arguments
@@ -37,6 +38,7 @@ Options is cli.Cli {
   interval as "--interval TIME"
   lookahead as "--lookahead TIME"
   window as "--window TIME"
+  grace as "--grace TIME"
   verbose as "-v --verbose"
   program as "PROGRAM"
   arguments as "ARGUMENT"
@@ -62,11 +64,12 @@ fn main() -> u8 {
     interval: options.interval,
     window: options.window,
     lookahead: options.lookahead,
+    grace: options.grace,
     is_verbose: options.verbose,
   }
 
   program = options.program.text()
-  exit = supervisor.run(options.folder.path(), command, settings) catch e {
+  outcome = supervisor.run(options.folder.path(), command, settings) catch e {
     return match e {
       CannotStart { reason } => {
         code = if reason is :missing { not_found } else { not_runnable }
@@ -78,8 +81,13 @@ fn main() -> u8 {
     }
   }
 
-  match exit {
-    :exited(code) => code
-    :killed(number) => u8(128 + number)
+  match outcome {
+    :ended(:exited(code)) => code
+    :ended(:killed(number)) => u8(128 + number)
+    :canceled(signal) => {
+      // Shells expect a program to end by the signal that it received.
+      Signals.exit_with_signal(signal)
+      signal.exit_code()
+    }
   }
 }

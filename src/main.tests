@@ -3,6 +3,7 @@ import exec { Script }
 import io
 import sim
 import tasks
+import unix
 import server/scenarios {
   CommandResult, HostProcess, main_host, remove_file, run_command, start_command, write_file,
 }
@@ -113,6 +114,56 @@ test "the report has the time lost, and an overshoot that comes with the last wr
       backpause: drained: 1100 bytes (1.0 KiB)
 
       """)
+  })
+}
+
+test "a cancel reaches a paused converter, and there's still a report" {
+  with_tool(() => {
+    signal: unix.SignalKind = each(:term, :int, :hup, :quit)
+    process = start_run(1h)
+    stage("a", 2000)
+    pass(1s)
+    process.signal(signal)
+    expect process.wait_for_exit(1s) == 128 + signal.number
+    expect Exec.signals == [:stop, signal, :cont]
+    expect process.stderr().contains("time lost: 0.50 s of 1.50 s, in 1 pause\n")
+  })
+}
+
+test "a converter that ignores a cancel is killed after the grace period" {
+  with_tool(() => {
+    Exec.register("convert", Script { steps: [:sleep(1h)], ignores_signals: true })
+    process = start_command("{marks} --grace 5s convert")
+    pass(1s)
+    process.signal(:term)
+    expect process.wait_for_exit(4.9s) is none and not Exec.signals.has(:kill)
+    expect process.wait_for_exit(200ms) == 143 and Exec.signals.has(:kill)
+  })
+}
+
+test "a run can be canceled before the converter has started" {
+  with_tool(() => {
+    stage("old", 2000)
+    process = start_run(1h)
+    process.signal(:int)
+    expect process.wait_for_exit(1s) == 130
+    expect not Exec.calls.any(words => words[0] == "convert")
+  })
+}
+
+test "Ctrl-Z holds the converter too, and isn't a way out of a pause" {
+  with_tool(() => {
+    was_paused = each(false, true)
+    process = start_run(1h)
+    stage("a", if was_paused { 2000 } else { 10 })
+    pass(1s)
+    process.signal(:tstp)
+    pass(5s)
+    expect is_stopped()
+    if was_paused { stage("a", 600) }
+    process.signal(:cont)
+    pass(100ms)
+    expect is_stopped() == was_paused
   })
 }
 

@@ -1,7 +1,9 @@
 // The main loop: scan the folder, steer the converter, and wait.
 import exec
+import sockets
 import system
 import tasks
+import unix
 import ./converter { Exit }
 import ./forecast { Forecast, Span }
 import ./gate { Gate }
@@ -11,7 +13,16 @@ import ./scanner { Scanner }
 import ./sizes
 import ./tally { Tally }
 
-pub data Settings { marks: Marks, interval: Span, window: Span, lookahead: Span, is_verbose: Bool }
+pub data Settings {
+  marks: Marks,
+  interval: Span,
+  window: Span,
+  lookahead: Span,
+  grace: Span,
+  is_verbose: Bool,
+}
+
+pub type Outcome = ended(Exit) | canceled(unix.SignalKind)
 
 type Supervisor {
   settings: Settings,
@@ -24,7 +35,7 @@ type Supervisor {
   scan_failure: Text? = none,  // why the latest scan failed, so that it's only logged once
 }
 
-pub fn run(folder: Path, take command: exec.Command, settings: Settings) -> Exit {
+pub fn run(folder: Path, take command: exec.Command, settings: Settings) -> Outcome {
   var supervisor = Supervisor {
     settings,
     scanner: Scanner.open(folder),
@@ -35,22 +46,49 @@ pub fn run(folder: Path, take command: exec.Command, settings: Settings) -> Exit
     scanned_at: Clock.monotonic(),
   }
 
-  exit = supervisor.supervise()
-  supervisor.report()
-  exit
+  sockets.receive_signals([:int, :term, :hup, :quit, :tstp, :cont], signals => {
+    outcome = supervisor.supervise(signals)
+    supervisor.finish(outcome)
+    outcome
+  })
 }
 
-fn Supervisor.supervise(edit self) -> Exit {
+fn Supervisor.supervise(edit self, signals: sockets.SignalQueue) -> Outcome {
   loop {
     @step()
     @tally.note_state(Clock.monotonic(), is_stopped: @gate.state is not :running)
-    (exit, _) = tasks.race(() => @gate.wait(), () => tasks.sleep(@settings.interval))
-    if exit is some(status) { return status }
+    (exit, received) = tasks.race(() => @gate.wait(), () => signals.next(wait: @settings.interval))
+    if exit is some(status) { return :ended(status) }
+    signal = if received == :tstp { @suspend(signals) } else { received }
+    if signal is some(kind) and kind is not :cont { return :canceled(kind) }
   }
 }
 
-fn Supervisor.report(edit self) {
+// Handles Ctrl-Z, which would otherwise leave the converter running with nobody watching. Returns
+// the signal that ends the suspension.
+fn Supervisor.suspend(edit self, signals: sockets.SignalQueue) -> unix.SignalKind? {
+  @gate.steer(none, state => log_state(state, "the wrapper is suspended"))
+  @tally.note_state(Clock.monotonic(), is_stopped: true)
+
+  // A container's first process can't stop itself, so it only waits.
+  pid = Process.pid()
+  if pid > 1 and ProcessControl.signal(pid, :stop) is :failed(reason) {
+    log("can't stop the wrapper, so it's waiting for SIGCONT: {reason}")
+  }
+
+  loop {
+    signal = signals.next()
+    if signal != :tstp { return signal }
+  }
+}
+
+fn Supervisor.finish(edit self, outcome: Outcome) {
   @tally.note_state(Clock.monotonic(), is_stopped: false)
+  if outcome is :canceled(signal) {
+    @gate.cancel(signal, @settings.grace)
+    @tally.note_state(Clock.monotonic(), is_stopped: false)
+    log("canceled by SIG{signal.name.upper_ascii()}")
+  }
 
   // The converter's last writes may be its largest overshoot.
   _ = @measure() catch e {
