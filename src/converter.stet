@@ -1,10 +1,20 @@
 // The command that fills the staging folder, along with every process that it starts.
+//
+// Most of those are in its process group, which takes one signal. The rest are *strays*, such as a
+// command under `timeout`, `setsid` or `mpirun`, and are found in /proc.
 import exec
 import system
 import tasks
 import unix
+import ./processes
 
-pub type Converter { child: exec.Child }
+pub type Converter {
+  child: exec.Child,
+  group: Int,
+  // The runtime's helper process, which starts the child and adopts its orphans. It's none if /proc
+  // hides it.
+  root: Int?,
+}
 
 pub data CannotStart { reason: system.FsError }
 
@@ -24,31 +34,79 @@ pub fn Converter.start(command: exec.Command) -> Converter {
     group: :tree(forever),
   }
 
-  match exec.start(command, options) {
-    :started(child) => Converter { child }
+  // After `carrier & exec backpause …`, the carrier is this process's child too.
+  inherited = own_children()
+  child = match exec.start(command, options) {
+    :started(started) => started
     :not_runnable => fail CannotStart { reason: :invalid }
     :failed(reason) => fail CannotStart { reason }
   }
+
+  root = own_children().first_where(pid => not inherited.has(pid))
+  Converter { group: Exec.pid(child), child, root }
 }
 
-// SIGSTOP can't be caught or ignored, as SIGTSTP can.
-pub fn Converter.pause(self) { @signal_group(:stop) }
+fn own_children() -> List<Int> {
+  own_pid = Process.pid()
+  process_table().filter(entry => entry.parent == own_pid).map(entry => entry.pid)
+}
 
-pub fn Converter.resume(self) { @signal_group(:cont) }
+fn process_table() -> List<processes.Entry> {
+  processes.list() catch e { fail CannotSignal { reason: e.reason } }
+}
+
+// SIGSTOP can't be caught or ignored, as SIGTSTP can. Parents are stopped first and continued last,
+// so that a shell with job control never sees its job stop.
+pub fn Converter.pause(self) {
+  @signal_group(:stop)
+
+  // A stray may start another before it stops, so this looks again until there are no new ones.
+  var stopped = Set<Int>()
+  loop {
+    count = stopped.size
+    for stray in @strays() {
+      if not stopped.has(stray.pid) and signal_stray(stray, :stop) { stopped.add(stray.pid) }
+    }
+
+    if stopped.size == count { return }
+  }
+}
+
+pub fn Converter.resume(self) {
+  for stray in reverse @strays() { signal_stray(stray, :cont) }
+  @signal_group(:cont)
+}
 
 // Passes `signal` on, and kills whatever is still running after `grace`.
 pub fn Converter.cancel(self, signal: unix.SignalKind, grace: Duration) {
   // A stopped process only acts on a signal once it's continued. In this order, it can't get back
   // to work between the two.
+  strays = @strays()
   @signal_group(signal)
+  for stray in strays { signal_stray(stray, signal) }
   @resume()
   if tasks.limit_waits(grace, () => @wait()) is none { _ = exec.stop(@child, :kill, 0s) }
+}
+
+fn Converter.strays(self) -> List<processes.Entry> {
+  root = @root else return []
+  processes.descendants(process_table(), root).filter(entry => entry.group != @group)
 }
 
 fn Converter.signal_group(self, signal: unix.SignalKind) {
   // A group that's missing has just ended, which `wait` will tell.
   if Exec.signal(@child, signal, true) is :failed(reason) and reason is not :missing | :closed {
     fail CannotSignal { reason }
+  }
+}
+
+// Returns false if the process has exited or has become another user's. A signal to a group passes
+// over such members too.
+fn signal_stray(stray: processes.Entry, signal: unix.SignalKind) -> ignorable Bool {
+  match ProcessControl.signal_exact(stray.pid, stray.start_time, signal) {
+    :done => true
+    :failed(:missing | :denied) => false
+    :failed(reason) => fail CannotSignal { reason }
   }
 }
 

@@ -1,9 +1,15 @@
 import exec { FakeExec, FakeStreams, Script, Scripts }
-import unix { FakeTerminal }
+import system { FakeDisk }
+import unix { FakeProcess, FakeTerminal }
 
-with Exec, Scripts = FakeExec.new(), Net = FakeStreams.new(), Terminal = FakeTerminal.new()
+with Exec, Scripts = FakeExec.new(),
+  Net = FakeStreams.new(),
+  Terminal = FakeTerminal.new(),
+  Process, ProcessControl = FakeProcess.new(),
+  Fs, Disk, FileInfo, FileControl = FakeDisk.new()
 
 fn new_gate() -> Gate {
+  Fs.files["/proc/1/stat"] = []
   Exec.register("convert", Script { steps: [:sleep(1h)] })
   Gate.new(exec.any_program("convert"), Marks { low: 50, high: 100 })
 }

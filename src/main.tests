@@ -15,7 +15,7 @@ const marks = "--folder stage --high 1000 --low 500"
 fn with_tool(scene: fn()) {
   // A real read of changes that are already queued returns at once. By default a fake one is late.
   sim.set_max_delay(0ms)
-  scenarios.run(main, autostart: false, files: [("stage/.keep", "")], scene)
+  scenarios.run(main, autostart: false, files: [("stage/.keep", ""), ("/proc/1/stat", "")], scene)
 }
 
 // Starts a run that scans once a second, and returns halfway to its second scan.

@@ -1,0 +1,80 @@
+"""What the scripts in this folder share."""
+import os
+import re
+import signal
+import subprocess
+import time
+
+PROGRAM = os.path.abspath(os.environ["PROGRAM"])
+runs = []
+
+
+def case(function):
+    """Runs the function at once, in a new folder that has an empty stage/."""
+    print(function.__name__, flush=True)
+    os.makedirs(f"{function.__name__}/stage")
+    os.chdir(function.__name__)
+    try:
+        function()
+    except BaseException:
+        for run in runs:
+            print(run.log()[-3000:])
+        raise
+    finally:
+        while runs:
+            process = runs.pop().process
+            process.kill()
+            process.wait()
+        os.chdir("..")
+
+
+class Run:
+    """The built program, watching stage/."""
+
+    def __init__(self, options, *command, launcher=(PROGRAM,)):
+        with open("log", "w") as log:
+            words = [*launcher, "--folder", "stage", *options.split(), *command]
+            self.process = subprocess.Popen(words, stdin=subprocess.DEVNULL, stderr=log)
+        runs.append(self)
+
+    def wait(self):
+        return self.process.wait(timeout=50)
+
+    def cancel(self):
+        self.process.terminate()
+        assert self.wait() == -signal.SIGTERM
+
+    def log(self):
+        with open("log") as log:
+            return log.read()
+
+    def reported(self, label):
+        return float(re.search(f"^backpause: {label}: ([0-9.]+) ", self.log(), re.M)[1])
+
+
+def wait_until(condition):
+    deadline = time.monotonic() + 20
+    while not condition():
+        assert time.monotonic() < deadline, "timed out"
+        time.sleep(0.01)
+
+
+def stage(name, size):
+    """Creates or resizes a file in one step, so that no scan sees any size in between."""
+    with open(f"stage/{name}", "ab") as file:
+        file.truncate(size)
+
+
+def read_pid(name):
+    path = f"{name}.pid"
+    wait_until(lambda: os.path.exists(path) and os.path.getsize(path) > 0)
+    with open(path) as file:
+        return int(file.read())
+
+
+def process_state(pid):
+    try:
+        with open(f"/proc/{pid}/stat") as file:
+            return file.read().rsplit(")", 1)[1].split()[0]
+    except (FileNotFoundError, ProcessLookupError):
+        return None

@@ -1,0 +1,119 @@
+#!/usr/bin/env python3
+"""Runs the built program on real processes, and checks which of them it stops."""
+import os
+import signal
+import sys
+import time
+
+sys.dont_write_bytecode = True
+sys.path.insert(0, os.path.dirname(os.path.abspath(__file__)))
+from harness import PROGRAM, Run, case, process_state, read_pid, stage, wait_until
+
+MARKS = "--high 1000 --low 500 --interval 20ms --lookahead 0s"
+
+
+def are_stopped(pids):
+    return all(process_state(pid) == "T" for pid in pids)
+
+
+def are_running(pids):
+    return all(process_state(pid) in ("R", "S") for pid in pids)
+
+
+def are_gone(pids):
+    return all(process_state(pid) in (None, "Z") for pid in pids)
+
+
+def start_family():
+    """Starts a shell with a child in its group, and an orphan in a session of its own."""
+    script = """
+        echo $$ > shell.pid
+        (setsid sh -c 'echo $$ > stray.pid; exec sleep 100' &)
+        sleep 100 & echo $! > member.pid
+        wait"""
+    run = Run(MARKS, "sh", "-c", script)
+    return run, [read_pid(name) for name in ("shell", "member", "stray")]
+
+
+@case
+def every_descendant_is_paused_and_resumed():
+    run, family = start_family()
+    stage("a", 2000)
+    wait_until(lambda: are_stopped(family))
+
+    # Neither usage between the marks nor someone else's SIGCONT ends the pause.
+    stage("a", 500)
+    for pid in family:
+        os.kill(pid, signal.SIGCONT)
+    time.sleep(0.3)
+    wait_until(lambda: are_stopped(family))
+
+    stage("a", 499)
+    wait_until(lambda: are_running(family))
+    run.cancel()
+    assert are_gone(family)
+
+
+@case
+def a_paused_converter_gets_to_clean_up():
+    work = "trap 'echo > {0}.done; exit' TERM; sleep 100 & echo $$ > {0}.pid; wait"
+    run = Run(MARKS, "sh", "-c", 'setsid sh -c "$0" & ' + work.format("shell"), work.format("stray"))
+    family = [read_pid("shell"), read_pid("stray")]
+    stage("a", 2000)
+    wait_until(lambda: are_stopped(family))
+    run.cancel()
+    assert os.path.exists("shell.done") and os.path.exists("stray.done")
+
+
+@case
+def a_stray_that_ignores_a_cancel_is_killed():
+    script = "setsid sh -c 'trap \"\" TERM; echo $$ > stray.pid; exec sleep 100' & wait"
+    run = Run(MARKS + " --grace 200ms", "sh", "-c", script)
+    stray = read_pid("stray")
+    run.cancel()
+    assert are_gone([stray])
+
+
+@case
+def killing_the_wrapper_leaves_nothing_paused():
+    run, family = start_family()
+    stage("a", 2000)
+    wait_until(lambda: are_stopped(family))
+    run.process.kill()
+    wait_until(lambda: are_gone(family))
+
+
+@case
+def ctrl_z_stops_the_converter_too():
+    run, family = start_family()
+    run.process.send_signal(signal.SIGTSTP)
+    wait_until(lambda: are_stopped(family + [run.process.pid]))
+    run.process.send_signal(signal.SIGCONT)
+    wait_until(lambda: are_running(family))
+    run.cancel()
+
+
+@case
+def a_carrier_that_the_wrapper_inherited_is_left_alone():
+    carrier = "sh -c 'sleep 100 & echo $! > carrier.pid; wait' & exec \"$@\""
+    converter = "echo $$ > shell.pid; exec sleep 100"
+    run = Run(MARKS, "sh", "-c", converter, launcher=["sh", "-c", carrier, "sh", PROGRAM])
+    shell, carrier_pid = read_pid("shell"), read_pid("carrier")
+    try:
+        stage("a", 2000)
+        wait_until(lambda: "paused" in run.log() and are_stopped([shell]))
+        assert are_running([carrier_pid])
+        run.cancel()
+    finally:
+        os.kill(carrier_pid, signal.SIGKILL)
+
+
+@case
+def the_run_waits_for_a_writer_that_outlives_the_command():
+    run = Run(MARKS, "sh", "-c", "(sleep 0.5; printf 12345 > stage/late) & exit 3")
+    assert run.wait() == 3 and run.reported("produced") == 5
+
+
+@case
+def a_killed_converter_gives_a_shells_exit_code():
+    assert Run(MARKS, "sh", "-c", "kill -KILL $$").wait() == 137
