@@ -167,6 +167,23 @@ test "Ctrl-Z holds the converter too, and isn't a way out of a pause" {
   })
 }
 
+test "a pause in which nothing drains goes on, with one warning for each stall" {
+  with_tool(() => {
+    warning = "still paused, and nothing has drained for 60s"
+    process = start_run(1h)
+    stage("a", 2000)
+    pass(59s)
+    expect process.stderr().count(warning) == 0
+    pass(2m)
+    expect process.stderr().count(warning) == 1
+    stage("a", 1500)
+    pass(59s)
+    expect process.stderr().count(warning) == 1
+    pass(5s)
+    expect process.stderr().count(warning) == 2 and not Exec.signals.has(:cont)
+  })
+}
+
 test "a converter that can't be run" {
   with_tool(() => {
     Exec.only_scripts = true

@@ -24,6 +24,9 @@ pub data Settings {
 
 pub type Outcome = ended(Exit) | canceled(unix.SignalKind)
 
+// How long the converter waits, with nothing draining, before there's a warning.
+const stall_time = 1m
+
 type Supervisor {
   settings: Settings,
   scanner: Scanner,
@@ -32,6 +35,7 @@ type Supervisor {
   gate: Gate,
   tally: Tally,
   scanned_at: MonotonicTime,
+  stall_warning_due: MonotonicTime?,
   scan_failure: Text? = none,  // why the latest scan failed, so that it's only logged once
 }
 
@@ -44,6 +48,7 @@ pub fn run(folder: Path, take command: exec.Command, settings: Settings) -> Outc
     gate: Gate.new(command, settings.marks),
     tally: Tally.new(settings.marks.high, Clock.monotonic()),
     scanned_at: Clock.monotonic(),
+    stall_warning_due: Clock.monotonic() + stall_time,
   }
 
   sockets.receive_signals([:int, :term, :hup, :quit, :tstp, :cont], signals => {
@@ -111,6 +116,17 @@ fn Supervisor.step(edit self) {
   details = describe(reading, @forecast)
   @gate.steer(reading, state => log_state(state, details))
   if @settings.is_verbose and @gate.state == previous { log_state(@gate.state, details) }
+  @warn_if_stalled(details)
+}
+
+// The carrier may be down, or the backlog may be files that only the converter can finish.
+fn Supervisor.warn_if_stalled(edit self, details: Str) {
+  if @gate.state is :running {
+    @stall_warning_due = @scanned_at + stall_time
+  } else if @stall_warning_due is some(due) and @scanned_at >= due {
+    log("still {@gate.state.name}, and nothing has drained for {stall_time}: {details}")
+    @stall_warning_due = none
+  }
 }
 
 fn Supervisor.step_blind(edit self, failure: Str) {
@@ -130,6 +146,8 @@ fn Supervisor.measure(edit self) -> Reading {
     @forecast.record(elapsed, flow, @gate.state is :running)
     @tally.note_flow(flow)
   }
+
+  if flow.drained > 0 { @stall_warning_due = now + stall_time }
 
   backlog = @ledger.backlog
   @tally.note_backlog(backlog)
