@@ -1,0 +1,147 @@
+#!/usr/bin/env python3
+"""Runs the built program on a real folder, while other processes fill, rename and drain it."""
+import itertools
+import os
+import sys
+import time
+
+sys.dont_write_bytecode = True
+sys.path.insert(0, os.path.dirname(os.path.abspath(__file__)))
+from harness import Run, case, read_pid, stage, wait_until
+
+KIB = 1024
+NO_LIMIT = "--high 1P --low 1T --interval 1ms --verbose"
+IDLE = ("sh", "-c", "echo $$ > idle.pid; exec sleep 100")
+
+
+def python(source):
+    return (sys.executable, "-c", source)
+
+
+def start_idle(options=NO_LIMIT):
+    run = Run(options, *IDLE)
+    read_pid("idle")
+    return run
+
+
+def wait_for_fresh_scan(run):
+    lines = run.log().count("\n")
+    wait_until(lambda: run.log().count("\n") >= lines + 2)
+
+
+@case
+def a_slow_carrier_keeps_the_folder_under_the_high_mark():
+    converter = python("""if True:
+        import os, time
+        for number in range(60):
+            with open(f"stage/{number:02}.part", "wb", buffering=0) as file:
+                for _ in range(4):
+                    file.write(bytes(16 * 1024))
+                    time.sleep(0.01)
+            os.rename(f"stage/{number:02}.part", f"stage/{number:02}.fits")""")
+    run = Run("--high 2M --low 256K --interval 20ms --lookahead 1s", *converter)
+
+    # The carrier only works while the converter is paused, and empties the folder slowly.
+    carried = 0
+    while run.process.poll() is None:
+        ready = sorted(name for name in os.listdir("stage") if name.endswith(".fits"))
+        if ready and run.log().rsplit("backpause: ", 1)[-1].startswith("paused"):
+            os.rename(f"stage/{ready[0]}", "stage/claimed")
+            carried += os.path.getsize("stage/claimed")
+            os.remove("stage/claimed")
+        time.sleep(0.03)
+
+    assert run.wait() == 0
+    assert run.reported("largest overshoot") == 0 and run.reported("time lost") > 0.5
+    assert run.reported("produced") == 60 * 64 * KIB and run.reported("drained") == carried
+
+
+@case
+def a_storm_of_renames_is_neither_production_nor_drainage():
+    folders = ["stage/a", "stage/m/deep", "stage/z"]
+    for folder in folders + ["stage/set"]:
+        os.makedirs(folder)
+    for number in range(300):
+        stage(f"m/{number}", 1)
+    for name in ("one", "two", "set/three"):
+        stage(name, 1000)
+    run = start_idle()
+
+    paths, numbers = ["stage/one", "stage/two", "stage/set"], itertools.count()
+    for pause in (0, 0.0002):
+        deadline = time.monotonic() + 2
+        while time.monotonic() < deadline:
+            number = next(numbers)
+            mover, target = number % 3, f"{folders[number // 3 % 3]}/moved-{number}"
+            if mover == 1:
+                os.link(paths[mover], target)
+                os.remove(paths[mover])
+            else:
+                os.rename(paths[mover], target)
+            paths[mover] = target
+            if pause:
+                time.sleep(pause)
+
+    run.cancel()
+    assert run.reported("produced") == 0 and run.reported("drained") == 0
+    assert run.reported("peak backlog") == 3300 and run.reported("time lost") == 0
+
+
+@case
+def a_new_file_in_an_old_inode_is_production():
+    stage("old", 5000)
+    run = start_idle()
+    time.sleep(0.05)
+    os.remove("stage/old")
+    stage("new", 3000)
+    wait_for_fresh_scan(run)
+    run.cancel()
+    assert run.reported("produced") == 3000 and run.reported("drained") == 5000
+
+
+@case
+def staged_files_are_left_as_they_were():
+    def snapshot():
+        stats = {entry.name: entry.stat(follow_symlinks=False) for entry in os.scandir("stage")}
+        return {name: (s.st_size, s.st_atime_ns, s.st_mtime_ns, s.st_ctime_ns) for name, s in stats.items()}
+
+    stage("a", 700)
+    stage(os.fsdecode(b"\xff\n"), 30)
+    os.mkfifo("stage/pipe")
+    os.symlink("/", "stage/link")
+    before = snapshot()
+    run = start_idle()
+    wait_for_fresh_scan(run)
+    run.cancel()
+    assert snapshot() == before and run.reported("peak backlog") == 730
+
+
+@case
+def a_large_busy_folder_is_still_seen_to_drain():
+    for number in range(50_000):
+        stage(number, 10)
+
+    # Writes that alternate between two files each take a place in inotify's queue.
+    converter = python("""if True:
+        import os
+        files = [os.open(f"stage/busy-{n}", os.O_WRONLY | os.O_CREAT) for n in range(2)]
+        with open("busy.pid", "w") as file:
+            file.write(str(os.getpid()))
+        while True:
+            for file in files:
+                os.pwrite(file, b"x", 0)""")
+    run = Run(NO_LIMIT, *converter)
+    read_pid("busy")
+
+    # The folder is never left alone, and the drainage has to show while that's so.
+    for number in range(50_000):
+        os.rename(f"stage/{number}", "stage/claimed")
+        os.remove("stage/claimed")
+        time.sleep(0.001)
+        if number >= 1000 and "draining 0 B/s" not in run.log().splitlines()[-1]:
+            break
+    else:
+        assert False, "no drainage was seen"
+
+    run.cancel()
+    assert run.reported("produced") == 2 and run.reported("drained") == 10 * (number + 1)
