@@ -16,11 +16,16 @@ pub type Converter {
   root: Int?,
 }
 
-pub data CannotStart { reason: system.FsError }
+pub type CannotStart = not_a_program | failed(system.FsError)
 
 pub data CannotSignal { reason: system.FsError }
 
 pub type Exit = exited(u8) | killed(signal_number: Int)
+
+// Finds a mistyped name at once, since the start itself may have to wait hours for room.
+pub fn check_exists(command: exec.Command) {
+  exec.check_exists(command) catch reason { fail CannotStart.failed(reason) }
+}
 
 pub fn Converter.start(command: exec.Command) -> Converter {
   options = exec.Start {
@@ -38,8 +43,8 @@ pub fn Converter.start(command: exec.Command) -> Converter {
   inherited = own_children()
   child = match exec.start(command, options) {
     :started(started) => started
-    :not_runnable => fail CannotStart { reason: :invalid }
-    :failed(reason) => fail CannotStart { reason }
+    :not_runnable => fail CannotStart.not_a_program
+    :failed(reason) => fail CannotStart.failed(reason)
   }
 
   root = own_children().first_where(pid => not inherited.has(pid))

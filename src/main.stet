@@ -71,7 +71,9 @@ fn main() -> u8 {
   program = options.program.text()
   outcome = supervisor.run(options.folder.path(), command, settings) catch e {
     return match e {
-      CannotStart { reason } => {
+      CannotStart(:not_a_program) =>
+        io.report(not_runnable, "backpause: can't run {program}: it isn't a binary or a #! script")
+      CannotStart(:failed(reason)) => {
         code = if reason is :missing { not_found } else { not_runnable }
         io.report(code, "backpause: can't run {program}: {reason}")
       }

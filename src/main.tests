@@ -188,15 +188,29 @@ test "a converter that can't be run" {
   with_tool(() => {
     Exec.only_scripts = true
     Exec.register("notes.txt", Script { runnable: false })
-    outcome = run_command("{marks} nowhere")
-    expect outcome.exit_code == 127
-    expect outcome.stderr.ends_with("backpause: can't run nowhere: no such file or folder\n")
-    expect run_command("{marks} notes.txt").exit_code == 126
+    expect run_command("{marks} notes.txt") == CommandResult {
+      exit_code: 126,
+      stderr: "backpause: can't run notes.txt: access is denied\n",
+    }
+
+    // Only starting it shows that a file with the right mode isn't a program.
+    Exec.find.answer_next(:found)
+    outcome = run_command("{marks} notes.txt")
+    expect outcome.exit_code == 126
+    expect outcome.stderr.ends_with("can't run notes.txt: it isn't a binary or a #! script\n")
+
+    // A missing one is reported without waiting for room.
+    stage("old", 2000)
+    expect run_command("{marks} nowhere") == CommandResult {
+      exit_code: 127,
+      stderr: "backpause: can't run nowhere: no such file or folder\n",
+    }
   })
 }
 
 test "a mistake on the command line" {
   with_tool(() => {
+    Exec.register("convert", Script {})
     expect run_command("--folder typo --high 2 --low 1 convert") == CommandResult {
       exit_code: 125,
       stderr: "backpause: can't scan: \"typo\": no such file or folder\n",

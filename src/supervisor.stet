@@ -40,6 +40,7 @@ type Supervisor {
 }
 
 pub fn run(folder: Path, take command: exec.Command, settings: Settings) -> Outcome {
+  converter.check_exists(command)
   var supervisor = Supervisor {
     settings,
     scanner: Scanner.open(folder),
