@@ -26,6 +26,7 @@ pub fn Gate.steer(edit self, reading: Reading?, announce: fn(State)) {
 
   // What's done to the converter matches the state.
   claim if succeeds and @state is not :running and @child is not none { Converter.pause called }
+  claim if @state is :running { Converter.pause never called }
   claim if succeeds and @state is :running and old @state is not :running {
     Converter.resume called or Converter.start called
   }

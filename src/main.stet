@@ -4,7 +4,8 @@
 import cli
 import exec
 import io
-import ./converter { CannotSignal, CannotStart }
+import ./converter { CannotSignal, CannotStart, Converter }
+import ./gate { Gate }
 import ./policy { Marks }
 import ./sizes { Mark }
 import ./supervisor { Settings }
@@ -16,6 +17,16 @@ claim never uses files except [files.read, exec.start]
 claim before exec.start(_, start) {
   start.input is :inherit | :discard and start.output is :inherit and start.error is :inherit
 }
+
+// Nothing gets around the gate to continue the converter, apart from a cancel.
+claim never uses Converter.resume except [Gate.steer, Converter.cancel]
+claim never uses Exec.signal except [Converter.pause, Converter.resume, Converter.cancel]
+
+claim never uses ProcessControl.signal_exact except [
+  Converter.pause,
+  Converter.resume,
+  Converter.cancel,
+]
 
 // Runs PROGRAM, and pauses it while the folder that it fills has too large a backlog.
 data Options {

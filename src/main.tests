@@ -68,6 +68,38 @@ test "the converter is paused ahead of the high mark, and resumed below the low 
   })
 }
 
+type Step = Int where 0 <= it <= 240
+type Takings = List<Step?> where it.size <= 40
+
+// The harm, whatever the forecast says. A none is a second in which the carrier stalls.
+test "a steady converter never passes the high mark, and pauses last until the low one" (
+  step: Step,
+  takings: Takings,
+) {
+  with_tool(() => {
+    _ = start_run(1h)
+    var files = Deque<(Text, Size)>(), usage = 0
+    for second, taking in takings {
+      was_stopped = is_stopped()
+      if taking is some(bytes) and files.first() is some((name, size)) and size <= bytes * 4 {
+        remove_file("stage/{name}")
+        usage -= size
+        files.pop_front()
+      }
+
+      if not was_stopped {
+        stage("{second}", step)
+        files.push_back(("{second}", step))
+        usage += step
+      }
+
+      pass(1s)
+      expect usage <= 1000
+      if was_stopped { expect is_stopped() == (usage >= 500) }
+    }
+  })
+}
+
 test "files from before the run, and their renames, aren't in the rates" {
   with_tool(() => {
     stage("night/a.part", 900)
