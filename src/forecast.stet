@@ -56,8 +56,13 @@ pub fn Forecast.new(window: Span, lookahead: Span) -> Forecast {
 
 // Notes what happened in the `time` since the scan before.
 pub fn Forecast.record(edit self, time: Span, flow: Flow, is_running: Bool) {
-  claim if is_running { @filling.samples.last()?.bytes == flow.produced }
-  claim if not is_running { @filling == old @filling and @late_bytes >= flow.produced }
+  claim @was_running == is_running
+  claim if is_running {
+    @filling.samples.last()?.bytes == flow.produced and @late_bytes == old @late_bytes
+  } else {
+    @filling == old @filling
+      and @late_bytes == flow.produced + if old @was_running { 0 } else { old @late_bytes }
+  }
 
   @draining.add(Sample { time, bytes: flow.drained })
   if is_running {
