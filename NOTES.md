@@ -17,3 +17,22 @@
 5. The converter is resumed once usage is below the low mark, and is never left behind, paused or
    running, when the wrapper ends.
 6. The report gives the time that the converter lost and the largest overshoot that any scan saw.
+
+## Other rules
+- A file counts by its length, and not by the blocks that it takes up. One with several hard links
+  counts once. Links below the folder aren't followed, but other disks mounted there are counted.
+- A file that shrinks, or is replaced by a rename, is drainage. A file that comes and goes between
+  two scans is in neither total.
+- A file that's removed during a scan may count until the next, so the peak can be a little high.
+- The converter isn't started until a scan is complete. If the folder is then over the high mark,
+  that's a pause: it lasts until the low mark, and counts toward the time lost and the overshoot.
+- A scan fails if the folder or a subfolder can't be read, apart from a lost+found at the top, or if
+  inotify has too few watches for every subfolder. Until the first complete scan, that ends the run
+  with 125. Later it *holds* the converter until a scan works, which needn't be below the low mark.
+- Ctrl-Z holds the converter too. Time that it's held counts as lost, and as a pause.
+- A converter that someone else continues during a pause is stopped again at the next scan.
+- The run lasts until every process that the converter started has ended, even a daemon.
+- If the wrapper is killed, or can't signal the converter's group, the converter is killed too.
+- A process that has become another user's, as under sudo, can't be paused, and is passed over.
+- The converter shares the wrapper's streams, but gets no input if that would be a terminal.
+- After a minute's pause with nothing drained there's one warning, and another for each new stall.
