@@ -81,6 +81,10 @@ pub fn Arrivals.reset(edit self) {
   for id, _ in @folders { _ = Watch.remove(@watcher, id) }
   @folders.clear()
   @paths.clear()
+
+  // Each removal queues a change, and a large tree's overflow the queue. If that were left for the
+  // next scan to find, no scan would be complete again. This ends, since nothing is being watched.
+  while not @collect() {}
   @has_missed_some = false
 }
 

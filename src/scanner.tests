@@ -191,3 +191,23 @@ test "running out of watches fails the scan, and gives them back" {
   io.remove_tree("stage/a")
   expect scanner.scan(Map()).is_complete
 }
+
+// The system queues a change for each watch that's removed. This queue has no room for them.
+data CrampedWatch {}
+
+CrampedWatch is Watch {
+  fn remove(self, watcher: unix.Watcher, id: Int) -> Watch.remove {
+    answer = Watch.remove(watcher, id)
+    FakeWatch.new().emit(-1, :events_lost, false, 0, [])
+    answer
+  }
+
+  forward open, add, add_tree, read, close
+}
+
+test "the changes that overflow the queue as a scan ends don't spoil the next one"
+    with Watch = CrampedWatch {} {
+  for number in 0..each(1, 200) { stage("{number}/a", 1) }
+  var scanner = open_scanner()
+  for _ in 0..3 { expect scanner.scan(Map()).is_complete }
+}

@@ -145,3 +145,24 @@ def a_large_busy_folder_is_still_seen_to_drain():
 
     run.cancel()
     assert run.reported("produced") == 2 and run.reported("drained") == 10 * (number + 1)
+
+
+@case
+def a_pause_ends_in_a_tree_with_more_folders_than_inotify_can_queue():
+    def limit(name):
+        with open(f"/proc/sys/fs/inotify/{name}") as file:
+            return int(file.read())
+
+    count = limit("max_queued_events") + 100
+    if count > min(50_000, limit("max_user_watches") // 2):
+        print("skipped, since this machine's inotify limits don't allow it")
+        return
+
+    for number in range(count):
+        os.makedirs(f"stage/{number // 100}/{number}")
+    stage("old", 2000)
+    run = Run("--high 1000 --low 500 --interval 1ms", "true")
+    wait_until(lambda: "paused" in run.log())
+    os.remove("stage/old")
+    wait_until(lambda: "running" in run.log())
+    assert run.wait() == 0 and run.reported("drained") == 2000
