@@ -36,3 +36,5 @@
 - A process that has become another user's, as under sudo, can't be paused, and is passed over.
 - The converter shares the wrapper's streams, but gets no input if that would be a terminal.
 - After a minute's pause with nothing drained there's one warning, and another for each new stall.
+- The wrapper doesn't wait for the reader of its log until the converter has ended. Up to 1 MiB of
+  lines are kept meanwhile, and any more are dropped and counted. The report is never dropped.

@@ -14,8 +14,8 @@ pub type Gate {
 
 pub fn Gate.new(take command: exec.Command, marks: Marks) -> Gate { Gate { command, marks } }
 
-// `reading` is none if the folder couldn't be scanned. Writing to the log can block, so
-// `announce` is only called while the converter isn't running.
+// `reading` is none if the folder couldn't be scanned. `announce` is only called while the
+// converter isn't running, so what it logs is in order with the converter's own output.
 pub fn Gate.steer(edit self, reading: Reading?, announce: fn(State)) {
   claim @state == policy.next_state(old @state, reading, @marks) and @marks == old @marks
 

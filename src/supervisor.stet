@@ -1,13 +1,13 @@
 // The main loop: scan the folder, steer the converter, and wait.
 import exec
 import sockets
-import system
 import tasks
 import unix
 import ./converter { Exit }
 import ./forecast { Forecast, Span }
 import ./gate { Gate }
 import ./ledger { Ledger }
+import ./logbook { Logbook }
 import ./policy { Marks, Reading, State }
 import ./scanner { Scanner }
 import ./sizes
@@ -34,6 +34,7 @@ type Supervisor {
   forecast: Forecast,
   gate: Gate,
   tally: Tally,
+  log: Logbook,
   scanned_at: MonotonicTime,
   stall_warning_due: MonotonicTime?,
   scan_failure: Text? = none,  // why the latest scan failed, so that it's only logged once
@@ -48,6 +49,7 @@ pub fn run(folder: Path, take command: exec.Command, settings: Settings) -> Outc
     forecast: Forecast.new(settings.window, settings.lookahead),
     gate: Gate.new(command, settings.marks),
     tally: Tally.new(settings.marks.high, Clock.monotonic()),
+    log: Logbook.open(),
     scanned_at: Clock.monotonic(),
     stall_warning_due: Clock.monotonic() + stall_time,
   }
@@ -60,7 +62,11 @@ pub fn run(folder: Path, take command: exec.Command, settings: Settings) -> Outc
 }
 
 fn Supervisor.supervise(edit self, signals: sockets.SignalQueue) -> Outcome {
+  // Nothing here waits for the log's reader, unless standard error can't be written any other way.
+  claim never uses Log except [Logbook.add, Logbook.send]
+
   loop {
+    @log.send()
     @step()
     @tally.note_state(Clock.monotonic(), is_stopped: @gate.state is not :running)
     (exit, received) = tasks.race(() => @gate.wait(), () => signals.next(wait: @settings.interval))
@@ -73,13 +79,13 @@ fn Supervisor.supervise(edit self, signals: sockets.SignalQueue) -> Outcome {
 // Handles Ctrl-Z, which would otherwise leave the converter running with nobody watching. Returns
 // the signal that ends the suspension.
 fn Supervisor.suspend(edit self, signals: sockets.SignalQueue) -> unix.SignalKind? {
-  @gate.steer(none, state => log_state(state, "the wrapper is suspended"))
+  @gate.steer(none, state => @log.add(state_line(state, "the wrapper is suspended")))
   @tally.note_state(Clock.monotonic(), is_stopped: true)
 
   // A container's first process can't stop itself, so it only waits.
   pid = Process.pid()
   if pid > 1 and ProcessControl.signal(pid, :stop) is :failed(reason) {
-    log("can't stop the wrapper, so it's waiting for SIGCONT: {reason}")
+    @log.add("can't stop the wrapper, so it's waiting for SIGCONT: {reason}")
   }
 
   loop {
@@ -93,15 +99,15 @@ fn Supervisor.finish(edit self, outcome: Outcome) {
   if outcome is :canceled(signal) {
     @gate.cancel(signal, @settings.grace)
     @tally.note_state(Clock.monotonic(), is_stopped: false)
-    log("canceled by SIG{signal.name.upper_ascii()}")
+    @log.add("canceled by SIG{signal.name.upper_ascii()}")
   }
 
   // The converter's last writes may be its largest overshoot.
   _ = @measure() catch e {
-    log("can't scan, so the report is as of an earlier scan: {e}")
+    @log.add("can't scan, so the report is as of an earlier scan: {e}")
   }
 
-  for line in @tally.report() { log(line) }
+  @log.close(@tally.report())
 }
 
 fn Supervisor.step(edit self) {
@@ -115,8 +121,8 @@ fn Supervisor.step(edit self) {
   @scan_failure = none
   previous = @gate.state
   details = describe(reading, @forecast)
-  @gate.steer(reading, state => log_state(state, details))
-  if @settings.is_verbose and @gate.state == previous { log_state(@gate.state, details) }
+  @gate.steer(reading, state => @log.add(state_line(state, details)))
+  if @settings.is_verbose and @gate.state == previous { @log.add(state_line(@gate.state, details)) }
   @warn_if_stalled(details)
 }
 
@@ -125,14 +131,14 @@ fn Supervisor.warn_if_stalled(edit self, details: Str) {
   if @gate.state is :running {
     @stall_warning_due = @scanned_at + stall_time
   } else if @stall_warning_due is some(due) and @scanned_at >= due {
-    log("still {@gate.state.name}, and nothing has drained for {stall_time}: {details}")
+    @log.add("still {@gate.state.name}, and nothing has drained for {stall_time}: {details}")
     @stall_warning_due = none
   }
 }
 
 fn Supervisor.step_blind(edit self, failure: Str) {
-  @gate.steer(none, state => log_state(state, "the backlog isn't known"))
-  if @scan_failure != failure { log("can't scan: {failure}") }
+  @gate.steer(none, state => @log.add(state_line(state, "the backlog isn't known")))
+  if @scan_failure != failure { @log.add("can't scan: {failure}") }
   @scan_failure = failure
 }
 
@@ -161,6 +167,4 @@ fn describe(reading: Reading, rates: Forecast) -> Text {
     + "filling {sizes.show(rates.fill_rate())}/s, draining {sizes.show(rates.drain_rate())}/s"
 }
 
-fn log_state(state: State, details: Str) { log("{state.name}: {details}") }
-
-fn log(message: Str) { Log.line("backpause: {system.unquoted_line(message)}") }
+fn state_line(state: State, details: Str) -> Text { "{state.name}: {details}" }

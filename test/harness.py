@@ -31,10 +31,10 @@ def case(function):
 class Run:
     """The built program, watching stage/."""
 
-    def __init__(self, options, *command, launcher=(PROGRAM,)):
+    def __init__(self, options, *command, launcher=(PROGRAM,), stderr=None):
         with open("log", "w") as log:
             words = [*launcher, "--folder", "stage", *options.split(), *command]
-            self.process = subprocess.Popen(words, stdin=subprocess.DEVNULL, stderr=log)
+            self.process = subprocess.Popen(words, stdin=subprocess.DEVNULL, stderr=stderr or log)
         runs.append(self)
 
     def wait(self):

@@ -1,6 +1,8 @@
 #!/usr/bin/env python3
 """Runs the built program on real processes, and checks which of them it stops."""
 import os
+import re
+import select
 import signal
 import sys
 import time
@@ -117,3 +119,29 @@ def the_run_waits_for_a_writer_that_outlives_the_command():
 @case
 def a_killed_converter_gives_a_shells_exit_code():
     assert Run(MARKS, "sh", "-c", "kill -KILL $$").wait() == 137
+
+
+@case
+def a_log_that_nobody_reads_doesnt_stop_the_watching():
+    reader, writer = os.pipe()
+    options = MARKS + " --interval 1ms --window 1ms --verbose"
+    run = Run(options, "sh", "-c", "echo $$ > shell.pid; exec sleep 100", stderr=writer)
+    shell = [read_pid("shell")]
+    wait_until(lambda: not select.select([], [writer], [], 0)[1])
+    os.close(writer)
+
+    # The pipe's last page fills up too.
+    time.sleep(0.5)
+    stage("a", 2000)
+    wait_until(lambda: are_stopped(shell))
+    time.sleep(0.3)
+    os.remove("stage/a")
+    wait_until(lambda: are_running(shell))
+
+    run.process.terminate()
+    with open(reader) as pipe:
+        log = pipe.read()
+    assert run.wait() == -signal.SIGTERM
+    assert all(line.count("backpause: ") == 1 for line in log.splitlines())
+    assert "backpause: paused: backlog 1.9 KiB" in log
+    assert float(re.search(r"time lost: ([0-9.]+) s .* in 1 pause\n", log)[1]) >= 0.25
