@@ -38,11 +38,43 @@ spec fn covers(files: Map<Inode, Sighting>, inode: Inode, file: Sighting) -> Boo
   files.get(inode) is some(other) and is_same_file(file, other) and other.size >= file.size
 }
 
+type Entries = [MapEntry<Inode, Sighting>]
+
+// The bytes in `seen` that are new since `known`: all of a new file, and what an old one has grown
+// by.
+spec fn bytes_gained(known: Map<Inode, Sighting>, seen: Entries) -> Int {
+  seen.sum(entry => {
+    if known.get(entry.key) is some(earlier) and is_same_file(earlier, entry.value) {
+      max(entry.value.size - earlier.size, 0)
+    } else {
+      entry.value.size
+    }
+  })
+}
+
+// The bytes that the inodes in `seen` have lost: what a file has shrunk by, or all of one replaced.
+spec fn bytes_lost(known: Map<Inode, Sighting>, seen: Entries) -> Int {
+  seen.sum(entry => match known.get(entry.key) {
+    some(earlier) if is_same_file(earlier, entry.value) => max(earlier.size - entry.value.size, 0)
+    some(earlier) => earlier.size
+    none => 0
+  })
+}
+
+// The bytes in the `known` files that `scan` didn't see.
+spec fn bytes_unseen(known: Entries, scan: Scan) -> Int {
+  known.sum(entry => if scan.files.has(entry.key) { 0 } else { entry.value.size })
+}
+
 pub fn Ledger.record(edit self, scan: Scan) -> Flow {
   spec nothing_was_added = every inode, file in scan.files { covers(old @files, inode, file) }
   spec nothing_was_removed = every inode, file in old @files {
     covers(scan.files, inode, file) or (not scan.is_complete and not scan.files.has(inode))
   }
+
+  spec gained = bytes_gained(old @files, scan.files.entry_list())
+  spec lost = bytes_lost(old @files, scan.files.entry_list())
+  spec missing = bytes_unseen((old @files).entry_list(), scan)
 
   // Nothing counts as production unless a file is new or has grown.
   claim if nothing_was_added { result.produced == 0 }
@@ -50,6 +82,11 @@ pub fn Ledger.record(edit self, scan: Scan) -> Flow {
   // Nothing counts as drainage unless a file has shrunk, has been replaced, or is missing from a
   // complete scan.
   claim if nothing_was_removed { result.drained == 0 }
+
+  // Each file adds just its own growth to production, and its own loss to drainage, whatever the
+  // other files did. A rename only alters `changed`, which plays no part, so it adds to neither.
+  claim result.produced == gained
+  claim result.drained == lost + if scan.is_complete { missing } else { 0 }
 
   // Every byte is accounted for.
   claim @backlog == old @backlog + result.produced - result.drained
@@ -66,6 +103,9 @@ pub fn Ledger.record(edit self, scan: Scan) -> Flow {
   for inode, later in scan.files {
     invariant if nothing_was_added { flow.produced == 0 }
     invariant if nothing_was_removed { flow.drained == 0 }
+    invariant flow.produced + bytes_gained(old @files, _rest.entry_list()) == gained
+    invariant flow.drained + bytes_lost(old @files, _rest.entry_list()) == lost
+    invariant bytes_unseen(@files.entry_list(), scan) == missing
     invariant every key: Inode {
       @files.get(key)
         == if scan.files.has(key) and not _rest.has(key) {
@@ -90,8 +130,16 @@ pub fn Ledger.record(edit self, scan: Scan) -> Flow {
   }
 
   if scan.is_complete {
+    spec merged = @files.entry_list()
+    prove @backlog == merged.sum(entry => entry.value.size)
     @files.retain((inode, _) => scan.files.has(inode))
     remaining = total_size(@files)
+    prove remaining == @files.entry_list().sum(entry => entry.value.size)
+    prove remaining
+      == merged.filter(entry => scan.files.has(entry.key)).sum(entry => entry.value.size)
+    prove remaining
+      == merged.sum(entry => if scan.files.has(entry.key) { entry.value.size } else { 0 })
+    prove @backlog - remaining == bytes_unseen(merged, scan)
     flow.drained += @backlog - remaining
     @backlog = remaining
   }

@@ -1,8 +1,8 @@
 import system
 
 // Each file is its inode's number, its size and its birth time.
-fn scan_of(files: [(Int, FileSize, Int?)], is_complete: Bool = true) -> Scan {
-  changed = system.FileTime.from_seconds(0)
+fn scan_of(files: [(Int, FileSize, Int?)], is_complete: Bool = true, second: Size = 0) -> Scan {
+  changed = system.FileTime.from_seconds(second)
   sightings = Map.of(files, ((number, size, created)) => {
     (Inode { device: 1, number }, Sighting { size, created, changed })
   })
@@ -16,6 +16,14 @@ test "growth and new files are production, and shrinking and removal are drainag
   expect ledger.record(scan_of([(1, 130, 5), (2, 40, 6), (4, 1, 8)]))
     == Flow { produced: 31, drained: 19 }
   expect ledger.backlog == 171
+}
+
+test "a renamed file adds nothing, even while others are produced and drained" {
+  var ledger = Ledger.new()
+  _ = ledger.record(scan_of([(1, 100, 5), (2, 50, 6), (3, 7000, 7)]))
+  files: List<(Int, FileSize, Int?)> = [(1, 130, 5), (2, 40, 6), (3, 7000, 7)]
+  in_order = if each(true, false) { files } else { files.reversed() }
+  expect ledger.record(scan_of(in_order, second: 1)) == Flow { produced: 30, drained: 10 }
 }
 
 test "a file that an incomplete scan missed isn't drained, or produced when it turns up" {
