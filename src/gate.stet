@@ -14,6 +14,11 @@ pub type Gate {
 
 pub fn Gate.new(take command: exec.Command, marks: Marks) -> Gate { Gate { command, marks } }
 
+// This is only false after a start has failed, which ends the run.
+pub spec fn Gate.has_child_if_due(self) -> Bool {
+  @state is :starting | :paused or @child is not none
+}
+
 // `reading` is none if the folder couldn't be scanned. `announce` is only called while the
 // converter isn't running, so what it logs is in order with the converter's own output.
 pub fn Gate.steer(edit self, reading: Reading?, announce: fn(State)) {
@@ -25,6 +30,7 @@ pub fn Gate.steer(edit self, reading: Reading?, announce: fn(State)) {
   }
 
   // What's done to the converter matches the state.
+  claim if succeeds and (old self).has_child_if_due() { @has_child_if_due() }
   claim if succeeds and @state is not :running and @child is not none { Converter.pause called }
   claim if @state is :running { Converter.pause never called }
   claim if succeeds and @state is :running and old @state is not :running {

@@ -19,6 +19,8 @@ pub data Sighting {
 // A scan is complete if no file can have slipped past it by being renamed.
 pub data Scan { files: Map<Inode, Sighting>, is_complete: Bool }
 
+pub spec fn Scan.total_size(self) -> Int { @files.values().sum(file => file.size) }
+
 pub data Flow { produced: ByteCount = 0, drained: ByteCount = 0 }
 
 // The files that are in the folder, or may still be.
@@ -89,6 +91,7 @@ pub fn Ledger.record(edit self, scan: Scan) -> Flow {
   claim result.drained == lost + if scan.is_complete { missing } else { 0 }
 
   // Every byte is accounted for.
+  claim if scan.is_complete { @backlog == scan.total_size() }
   claim @backlog == old @backlog + result.produced - result.drained
   claim every inode: Inode {
     @files.get(inode)
@@ -141,6 +144,9 @@ pub fn Ledger.record(edit self, scan: Scan) -> Flow {
       == merged.sum(entry => if scan.files.has(entry.key) { entry.value.size } else { 0 })
     prove @backlog - remaining == bytes_unseen(merged, scan)
     flow.drained += @backlog - remaining
+    prove @files == scan.files
+    proof permutation_of_equal_maps(@files, scan.files)
+    prove remaining == scan.total_size()
     @backlog = remaining
   }
 

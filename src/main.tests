@@ -34,6 +34,11 @@ fn rename(from: Path, to: Path) {
   main_host().run_function(() => io.rename(from, to) catch e { panic("{e}") })
 }
 
+// Makes the next scan incomplete.
+fn lose_changes() {
+  Watch.read.answer_next(:ok([unix.Change { id: -1, kind: :events_lost }]))
+}
+
 test "the converter gets its arguments, and its output and exit code pass through" {
   with_tool(() => {
     Exec.register("convert", Script { code: 7, steps: [:stdout("converted\n")] })
@@ -124,6 +129,31 @@ test "the converter is held while the folder can't be scanned" {
     rename("away", "stage")
     pass(1s)
     expect Exec.signals.last() == :cont
+  })
+}
+
+test "an incomplete scan doesn't start the converter" {
+  with_tool(() => {
+    lose_changes()
+    _ = start_run(1h)
+    expect not Exec.calls.any(words => words[0] == "convert")
+    pass(1s)
+    expect Exec.calls.last() == ["convert"]
+  })
+}
+
+test "an incomplete scan doesn't end a pause, however little it saw" {
+  with_tool(() => {
+    process = start_run(1h, "--verbose")
+    stage("a", 2000)
+    pass(1s)
+    stage("a", 1)
+    lose_changes()
+    pass(1s)
+    expect process.stderr().contains("paused: backlog 1 B (scan incomplete)")
+    expect Exec.signals == [:stop, :stop]
+    pass(1s)
+    expect Exec.signals == [:stop, :stop, :cont]
   })
 }
 

@@ -3,7 +3,7 @@ import exec
 import sockets
 import tasks
 import unix
-import ./converter { Exit }
+import ./converter { Converter, Exit }
 import ./forecast { Forecast, Span }
 import ./gate { Gate }
 import ./ledger { Ledger }
@@ -62,10 +62,14 @@ pub fn run(folder: Path, take command: exec.Command, settings: Settings) -> Outc
 }
 
 fn Supervisor.supervise(edit self, signals: sockets.SignalQueue) -> Outcome {
+  proved require @gate.has_child_if_due()
+
   // Nothing here waits for the log's reader, unless standard error can't be written any other way.
   claim never uses Log except [Logbook.add, Logbook.send]
 
   loop {
+    invariant @gate.has_child_if_due()
+
     @log.send()
     @step()
     @tally.note_state(Clock.monotonic(), is_stopped: @gate.state is not :running)
@@ -110,7 +114,37 @@ fn Supervisor.finish(edit self, outcome: Outcome) {
   @log.close(@tally.report())
 }
 
+// Whether the latest scan was complete, and what it saw comes to less than the low mark.
+spec fn scan_is_below_low(marks: Marks) -> Bool {
+  last Scanner.scan returned scan and scan.is_complete and scan.total_size() < marks.low
+}
+
 fn Supervisor.step(edit self) {
+  proved require @gate.has_child_if_due()
+  spec marks = old @gate.marks
+
+  // The gate is told of every scan, and of nothing else.
+  claim if succeeds {
+    Supervisor.measure.calls.size == 1 and Gate.steer.calls.size == 1
+  }
+
+  claim before Gate.steer(_, told, _) {
+    if told is some(reading) {
+      last Supervisor.measure returned reading
+    } else {
+      Supervisor.measure failed _
+    }
+  }
+
+  // A pause for backlog ends if a scan of the whole folder is below the low mark, and not
+  // otherwise.
+  claim if old @gate.state is :paused and succeeds {
+    @gate.state == if scan_is_below_low(marks) { State.running } else { State.paused }
+  }
+
+  claim before Converter.resume(_) { old @gate.state is not :paused or scan_is_below_low(marks) }
+  claim before Converter.start(_) { last Scanner.scan returned scan and scan.is_complete }
+
   reading = @measure() catch e {
     // Before anything has started, this is most likely a mistake on the command line.
     if @gate.state is :starting { fail e }
@@ -143,6 +177,23 @@ fn Supervisor.step_blind(edit self, failure: Str) {
 }
 
 fn Supervisor.measure(edit self) -> Reading {
+  // The reading comes from one fresh scan. Its backlog is all that a complete one saw.
+  claim Scanner.scan.calls.size == 1 and (if succeeds { Ledger.record.calls.size == 1 })
+  claim fails == (Scanner.scan failed _)
+  claim before Ledger.record(_, recorded) {
+    last Scanner.scan returned scan and identical(recorded, scan)
+  }
+
+  claim if succeeds {
+    last Scanner.scan returned scan
+      and result.is_complete == scan.is_complete
+      and (if scan.is_complete { result.backlog == scan.total_size() })
+  }
+
+  claim if succeeds {
+    result.backlog == @ledger.backlog and result.projected == @forecast.project(result.backlog)
+  }
+
   scan = @scanner.scan(@ledger.files)
   flow = @ledger.record(scan)
   now = Clock.monotonic()
