@@ -28,6 +28,20 @@ claim never uses ProcessControl.signal_exact except [
   Converter.cancel,
 ]
 
+// Each part is set up as the command line says.
+claim before supervisor.run(folder, _, settings) {
+  any cli.read<Options>(_, _, _, _, _) returned options {
+    folder == options.folder.path()
+      and settings.marks.low == options.low.bytes
+      and settings.marks.high == options.high.bytes
+      and settings.interval == options.interval
+      and settings.window == options.window
+      and settings.lookahead == options.lookahead
+      and settings.grace == options.grace
+      and settings.is_verbose == options.verbose
+  }
+}
+
 // Runs PROGRAM, and pauses it while the folder that it fills has too large a backlog.
 data Options {
   folder: cli.File,           // the staging folder

@@ -73,6 +73,43 @@ test "the converter is paused ahead of the high mark, and resumed below the low 
   })
 }
 
+fn last_line(process: HostProcess) -> Text { process.stderr().lines().last() else "" }
+
+test "a burst is allowed for until it leaves the window" {
+  with_tool(() => {
+    (option, seconds) = each(("--window 3s", 3), ("", 30), ("--window 45s", 45))
+    process = start_run(1h, "--verbose --lookahead 0s {option}")
+    stage("burst", 300)
+    for _ in 0..seconds {
+      pass(1s)
+      expect last_line(process).contains("backlog 300 B, projected 600 B")
+    }
+
+    pass(1s)
+    expect last_line(process).contains("backlog 300 B, projected 300 B")
+  })
+}
+
+test "the lookahead says how far the rates are projected" {
+  with_tool(() => {
+    (option, projected) = each(("--lookahead 500ms", 250), ("", 400), ("--lookahead 7s", 900))
+    process = start_run(1h, "--verbose {option}")
+    stage("a", 100)
+    pass(1s)
+    expect last_line(process).contains("backlog 100 B, projected {projected} B")
+  })
+}
+
+test "the interval is the wait between scans" {
+  with_tool(() => {
+    (option, scans) = each(("", 41), ("--interval 2s", 6))
+    Exec.register("convert", Script { steps: [:sleep(1h)] })
+    process = start_command("{marks} --verbose {option} convert")
+    pass(10.1s)
+    expect process.stderr().lines().size == scans
+  })
+}
+
 type Step = Int where 0 <= it <= 240
 type Takings = List<Step?> where it.size <= 40
 
@@ -195,10 +232,11 @@ test "a cancel reaches a paused converter, and there's still a report" {
 test "a converter that ignores a cancel is killed after the grace period" {
   with_tool(() => {
     Exec.register("convert", Script { steps: [:sleep(1h)], ignores_signals: true })
-    process = start_command("{marks} --grace 5s convert")
+    (option, grace) = each(("--grace 5s", 5s), ("", 10s))
+    process = start_command("{marks} {option} convert")
     pass(1s)
     process.signal(:term)
-    expect process.wait_for_exit(4.9s) is none and not Exec.signals.has(:kill)
+    expect process.wait_for_exit(grace - 100ms) is none and not Exec.signals.has(:kill)
     expect process.wait_for_exit(200ms) == 143 and Exec.signals.has(:kill)
   })
 }

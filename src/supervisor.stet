@@ -41,6 +41,21 @@ type Supervisor {
 }
 
 pub fn run(folder: Path, take command: exec.Command, settings: Settings) -> Outcome {
+  // Each part gets its settings.
+  claim before Scanner.open(top) { top == folder }
+  claim before Forecast.new(window, lookahead) {
+    window == settings.window and lookahead == settings.lookahead
+  }
+
+  claim before Gate.new(_, marks) { marks == settings.marks }
+  claim before Tally.new(high_mark, _) { high_mark == settings.marks.high }
+  claim before Converter.cancel(_, _, grace) { grace == settings.grace }
+  claim before Supervisor.supervise(supervisor, _) { supervisor.settings == settings }
+
+  // No part is replaced by a new one, which would forget a pause or the files that were seen.
+  claim Gate.new.calls.size <= 1 and Ledger.new.calls.size <= 1
+  claim Forecast.new.calls.size <= 1 and Tally.new.calls.size <= 1
+
   converter.check_exists(command)
   var supervisor = Supervisor {
     settings,
@@ -63,6 +78,12 @@ pub fn run(folder: Path, take command: exec.Command, settings: Settings) -> Outc
 
 fn Supervisor.supervise(edit self, signals: sockets.SignalQueue) -> Outcome {
   proved require @gate.has_child_if_due()
+
+  // It only waits longer than the interval for a signal once it has held the converter.
+  claim before sockets.SignalQueue.next(_, wait) {
+    wait == old @settings.interval
+      or (last Gate.steer(_, reading, _) returned _ and reading is none)
+  }
 
   // Nothing here waits for the log's reader, unless standard error can't be written any other way.
   claim never uses Log except [Logbook.add, Logbook.send]
