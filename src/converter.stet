@@ -63,6 +63,10 @@ fn process_table() -> List<processes.Entry> {
 // SIGSTOP can't be caught or ignored, as SIGTSTP can. Parents are stopped first and continued last,
 // so that a shell with job control never sees its job stop.
 pub fn Converter.pause(self) {
+  claim before Exec.signal(_, kind, is_to_group) { kind is :stop and is_to_group }
+  claim before ProcessControl.signal_exact(_, _, kind) { kind is :stop }
+  claim if succeeds { Exec.signal called }
+
   @signal_group(:stop)
 
   // A stray may start another before it stops, so this looks again until there are no new ones.
@@ -78,12 +82,20 @@ pub fn Converter.pause(self) {
 }
 
 pub fn Converter.resume(self) {
+  claim before Exec.signal(_, kind, is_to_group) { kind is :cont and is_to_group }
+  claim before ProcessControl.signal_exact(_, _, kind) { kind is :cont }
+  claim if succeeds { Exec.signal called }
+
   for stray in reverse @strays() { signal_stray(stray, :cont) }
   @signal_group(:cont)
 }
 
 // Passes `signal` on, and kills whatever is still running after `grace`.
 pub fn Converter.cancel(self, signal: unix.SignalKind, grace: Duration) {
+  claim if succeeds {
+    Converter.wait returned some(_) or Exec.signal(kind: :kill, group: true) called
+  }
+
   // A stopped process only acts on a signal once it's continued. In this order, it can't get back
   // to work between the two.
   strays = @strays()

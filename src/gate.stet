@@ -50,6 +50,8 @@ pub fn Gate.steer(edit self, reading: Reading?, announce: fn(State)) {
 }
 
 pub fn Gate.cancel(self, signal: unix.SignalKind, grace: Duration) {
+  claim if @child is not none { Converter.cancel called }
+
   if @child is some(child) { child.cancel(signal, grace) }
 }
 

@@ -28,6 +28,13 @@ claim never uses ProcessControl.signal_exact except [
   Converter.cancel,
 ]
 
+claim never uses ProcessControl.signal_group
+claim before ProcessControl.signal(_, kind) { kind is :stop }
+
+// The gate only hears of a scan or a Ctrl-Z, and a cancel only comes at the end of the run.
+claim never uses Gate.steer except [supervisor.Supervisor.step, supervisor.Supervisor.suspend]
+claim never uses Converter.cancel except [supervisor.Supervisor.finish]
+
 // Each part is set up as the command line says.
 claim before supervisor.run(folder, _, settings) {
   any cli.read<Options>(_, _, _, _, _) returned options {

@@ -56,6 +56,12 @@ pub fn run(folder: Path, take command: exec.Command, settings: Settings) -> Outc
   claim Gate.new.calls.size <= 1 and Ledger.new.calls.size <= 1
   claim Forecast.new.calls.size <= 1 and Tally.new.calls.size <= 1
 
+  // The converter is canceled if that's how the run ends, and not otherwise.
+  claim before Gate.cancel(_, signal, _) { Supervisor.supervise returned :canceled(signal) }
+  claim if succeeds {
+    Supervisor.supervise returned result and (result is :ended(_) or Gate.cancel called)
+  }
+
   converter.check_exists(command)
   var supervisor = Supervisor {
     settings,
@@ -78,6 +84,12 @@ pub fn run(folder: Path, take command: exec.Command, settings: Settings) -> Outc
 
 fn Supervisor.supervise(edit self, signals: sockets.SignalQueue) -> Outcome {
   proved require @gate.has_child_if_due()
+
+  // The run goes on until the converter has ended, or a signal asks for a cancel.
+  claim if succeeds and result is :ended(status) { Converter.wait returned some(status) }
+  claim if succeeds and result is :canceled(signal) {
+    signal is not :cont | :tstp and sockets.SignalQueue.next returned some(signal)
+  }
 
   // It only waits longer than the interval for a signal once it has held the converter.
   claim before sockets.SignalQueue.next(_, wait) {
@@ -104,6 +116,10 @@ fn Supervisor.supervise(edit self, signals: sockets.SignalQueue) -> Outcome {
 // Handles Ctrl-Z, which would otherwise leave the converter running with nobody watching. Returns
 // the signal that ends the suspension.
 fn Supervisor.suspend(edit self, signals: sockets.SignalQueue) -> unix.SignalKind? {
+  claim before Gate.steer(_, reading, _) { reading is none }
+  claim if succeeds and (old @gate).has_child_if_due() { @gate.has_child_if_due() }
+  claim if succeeds { result != :tstp and sockets.SignalQueue.next returned result }
+
   @gate.steer(none, state => @log.add(state_line(state, "the wrapper is suspended")))
   @tally.note_state(Clock.monotonic(), is_stopped: true)
 

@@ -2,6 +2,7 @@
 """Runs the built program on real processes, and checks which of them it stops."""
 import os
 import re
+import resource
 import select
 import signal
 import sys
@@ -145,3 +146,32 @@ def a_log_that_nobody_reads_doesnt_stop_the_watching():
     assert all(line.count("backpause: ") == 1 for line in log.splitlines())
     assert "backpause: paused: backlog 1.9 KiB" in log
     assert float(re.search(r"time lost: ([0-9.]+) s .* in 1 pause\n", log)[1]) >= 0.25
+
+
+@case
+def writers_that_outlive_the_command_are_paused_too():
+    script = """
+        setsid sh -c 'echo $$ > stray.pid; exec sleep 100' &
+        sleep 100 & echo $! > member.pid
+        echo $$ > shell.pid"""
+    run = Run(MARKS, "sh", "-c", script)
+    shell, *family = [read_pid(name) for name in ("shell", "member", "stray")]
+    wait_until(lambda: are_gone([shell]))
+    stage("a", 2000)
+    wait_until(lambda: are_stopped(family))
+    os.remove("stage/a")
+    wait_until(lambda: are_running(family))
+    run.cancel()
+    assert are_gone(family)
+
+
+@case
+def a_wrapper_that_fails_leaves_nothing_paused():
+    run, family = start_family()
+    stage("a", 2000)
+    wait_until(lambda: are_stopped(family))
+
+    # With no more files to be opened, it can't look for strays in /proc.
+    resource.prlimit(run.process.pid, resource.RLIMIT_NOFILE, (3, 3))
+    assert run.wait() == 125 and "can't signal" in run.log()
+    wait_until(lambda: are_gone(family))
