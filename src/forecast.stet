@@ -9,23 +9,51 @@ data Sample { time: Span, bytes: ByteCount }
 // The latest samples, as few as cover `span`.
 type Window { span: Span, samples: List<Sample> = [] }
 
+// A sum of Durations stops here, at 36,000 years.
+const max_micros = 1 << 60
+
+spec fn micros_in(samples: [Sample]) -> Int { samples.sum(sample => sample.time.micros()) }
+
 fn Window.add(edit self, sample: Sample) {
-  claim @samples.last() == sample
+  spec all = old @samples + [sample]
+  claim @samples.last() == sample and @span == old @span
+
+  // Only the oldest samples are forgotten, and only while the rest still cover the span.
+  claim @samples.size <= all.size and @samples == all[all.size - @samples.size..]
+  claim @samples.size == all.size or micros_in(@samples) >= @span.micros()
+  claim @samples.size == 1
+    or micros_in(@samples[1..]) < @span.micros()
+    or micros_in(all) > max_micros
 
   @samples.push(sample)
   var covered = @time()
   while @samples.size > 1 and covered - @samples[0].time >= @span {
+    invariant 1 <= @samples.size <= all.size and @samples == all[all.size - @samples.size..]
+    invariant 0 <= covered.micros() <= micros_in(@samples)
+    invariant covered.micros() == micros_in(@samples) or micros_in(all) > max_micros
+    invariant @samples.size == all.size or covered >= @span
+
     covered -= @samples.remove(0).time
   }
 }
 
 fn Window.time(self) -> Duration {
+  claim result.micros() == min(micros_in(@samples), max_micros)
+
   var total = 0s
   for sample in @samples { total += sample.time }
   total
 }
 
 fn Window.bytes_per_second(self) -> ByteCount {
+  spec micros_covered = @time().micros()
+  claim result
+    == if micros_covered > 0 {
+      @samples.sum(sample => sample.bytes) * 1_000_000 / micros_covered
+    } else {
+      0
+    }
+
   var total: ByteCount = 0
   for sample in @samples { total += sample.bytes }
   micros = @time().micros()
@@ -34,6 +62,7 @@ fn Window.bytes_per_second(self) -> ByteCount {
 
 fn Window.largest(self) -> ByteCount {
   claim every sample in @samples { sample.bytes <= result }
+  claim result == 0 or any sample in @samples { sample.bytes == result }
 
   var most: ByteCount = 0
   for sample in @samples { most = max(most, sample.bytes) }
@@ -51,12 +80,19 @@ pub type Forecast {
 }
 
 pub fn Forecast.new(window: Span, lookahead: Span) -> Forecast {
+  claim result.lookahead == lookahead
+    and result.filling.span == window
+    and result.draining.span == window
+
   Forecast { lookahead, filling: Window { span: window }, draining: Window { span: window } }
 }
 
 // Notes what happened in the `time` since the scan before.
 pub fn Forecast.record(edit self, time: Span, flow: Flow, is_running: Bool) {
-  claim @was_running == is_running
+  claim @was_running == is_running and @lookahead == old @lookahead
+  claim @filling.span == old @filling.span and @draining.span == old @draining.span
+  claim @draining.samples.last() == Sample { time, bytes: flow.drained }
+  claim if is_running { @filling.samples.last()?.time == time }
   claim if is_running {
     @filling.samples.last()?.bytes == flow.produced and @late_bytes == old @late_bytes
   } else {
@@ -85,6 +121,11 @@ pub fn Forecast.project(self, backlog: ByteCount) -> ByteCount {
   // pause, even if the carrier stops dead.
   claim result >= backlog + @late_bytes
   claim every sample in @filling.samples { result >= backlog + sample.bytes + @late_bytes }
+
+  // On top of that comes the folder's growth over the lookahead, and nothing else.
+  spec growth_rate = max(@filling.bytes_per_second() - @draining.bytes_per_second(), 0)
+  claim result
+    == backlog + @filling.largest() + @late_bytes + growth_rate * @lookahead.micros() / 1_000_000
 
   net_rate = max(@fill_rate() - @drain_rate(), 0)
   backlog + @filling.largest() + @late_bytes + net_rate * @lookahead.micros() / 1_000_000
