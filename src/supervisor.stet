@@ -62,6 +62,8 @@ pub fn run(folder: Path, take command: exec.Command, settings: Settings) -> Outc
     Supervisor.supervise returned result and (result is :ended(_) or Gate.cancel called)
   }
 
+  claim if succeeds { Supervisor.finish called }
+
   converter.check_exists(command)
   var supervisor = Supervisor {
     settings,
@@ -136,6 +138,11 @@ fn Supervisor.suspend(edit self, signals: sockets.SignalQueue) -> unix.SignalKin
 }
 
 fn Supervisor.finish(edit self, outcome: Outcome) {
+  // There's always a report, and it comes after one last scan.
+  claim if succeeds { Logbook.close called }
+  claim before Tally.report(_) { Supervisor.measure called }
+  claim before Logbook.close(_, lines) { last Tally.report returned report and lines == report }
+
   @tally.note_state(Clock.monotonic(), is_stopped: false)
   if outcome is :canceled(signal) {
     @gate.cancel(signal, @settings.grace)
@@ -230,6 +237,25 @@ fn Supervisor.measure(edit self) -> Reading {
   claim if succeeds {
     result.backlog == @ledger.backlog and result.projected == @forecast.project(result.backlog)
   }
+
+  // Once the first complete scan is past, the rates and the report get each scan's flow, once.
+  spec times = if old @gate.state is :starting { 0 } else { 1 }
+  claim if succeeds {
+    Forecast.record.calls.size == times and Tally.note_flow.calls.size == times
+  }
+
+  claim before Tally.note_flow(_, noted) { last Ledger.record returned noted }
+  claim before Forecast.record(_, time, noted, is_running) {
+    last Ledger.record returned noted
+      and is_running == (old @gate.state is :running)
+      and last Clock.monotonic returned clock
+      and time == clock - old @scanned_at
+  }
+
+  claim if succeeds { last Clock.monotonic returned clock and @scanned_at == clock }
+
+  // No scan's overshoot is missed.
+  claim if succeeds { Tally.note_backlog(backlog: result.backlog) called }
 
   scan = @scanner.scan(@ledger.files)
   flow = @ledger.record(scan)

@@ -13,6 +13,8 @@ pub type Tally {
   peak: ByteCount = 0,
   total: Flow = Flow {},
 }
+  // An overshoot is never forgotten.
+  claim every method { @high_mark == old @high_mark and @peak >= old @peak }
 
 pub fn Tally.new(high_mark: ByteCount, now: MonotonicTime) -> Tally {
   Tally { high_mark, started: now, updated: now }
@@ -22,6 +24,7 @@ pub fn Tally.new(high_mark: ByteCount, now: MonotonicTime) -> Tally {
 pub fn Tally.note_state(edit self, now: MonotonicTime, is_stopped: Bool) {
   claim @time_lost == old @time_lost + if old @is_stopped { now - old @updated } else { 0s }
   claim @updated == now and @is_stopped == is_stopped
+  claim @pauses == old @pauses + if is_stopped and not old @is_stopped { 1 } else { 0 }
 
   if @is_stopped { @time_lost += now - @updated } else if is_stopped { @pauses += 1 }
   @updated = now
@@ -36,6 +39,9 @@ pub fn Tally.note_backlog(edit self, backlog: ByteCount) {
 }
 
 pub fn Tally.note_flow(edit self, flow: Flow) {
+  claim @total.produced == old @total.produced + flow.produced
+  claim @total.drained == old @total.drained + flow.drained
+
   @total.produced += flow.produced
   @total.drained += flow.drained
 }
