@@ -23,6 +23,8 @@
   counts once. Links below the folder aren't followed, but other disks mounted there are counted.
 - A file that shrinks, or is replaced by a rename, is drainage. A file that comes and goes between
   two scans is in neither total.
+- On a disk that keeps no birth times, a new file that gets the inode of one removed since the last
+  scan can't be told from a rename. The backlog is still right, but both totals and rates are low.
 - A file that's removed during a scan may count until the next, so the peak can be a little high.
 - The converter isn't started until a scan is complete. If the folder is then over the high mark,
   that's a pause: it lasts until the low mark, and counts toward the time lost and the overshoot.

@@ -1,11 +1,13 @@
 // These tests run the real main on a simulated machine. The scripts in test/ use real processes.
 import exec { Script }
+import file_details
 import io
 import sim
 import tasks
 import unix
 import server/scenarios {
-  CommandResult, HostProcess, main_host, remove_file, run_command, start_command, write_file,
+  CommandResult, HostProcess, main_host, read_file_bytes, remove_file, run_command, start_command,
+  write_file,
 }
 
 with scenarios
@@ -30,8 +32,9 @@ fn pass(time: Duration) { _ = tasks.sleep(time) }
 fn stage(name: Str, size: Size) { write_file("stage/{name}", List.filled(size, u8(0))) }
 fn is_stopped() -> Bool { Exec.signals.last() == :stop }
 
+// A sync would take time, and shift the scans against the test's clock.
 fn rename(from: Path, to: Path) {
-  main_host().run_function(() => io.rename(from, to) catch e { panic("{e}") })
+  main_host().run_function(() => io.rename(from, to, durable: false) catch e { panic("{e}") })
 }
 
 // Makes the next scan incomplete.
@@ -323,5 +326,179 @@ test "a mistake on the command line" {
     expect run_command(marks).exit_code == 125
     expect run_command("--help").stdout.contains("usage")
     expect not Exec.calls.any(words => words[0] == "convert")
+  })
+}
+
+// The rest compares the whole program with a plain model, which is written from README.md.
+
+type Name = Int where 0 <= it < 4
+type Length = Int where 0 <= it <= 700
+type Deed = write(Name, Length) | remove(Name) | move(from: Name, to: Name) | rename_folder
+type Deeds = List<Deed> where it.size <= 4
+type Visibility = whole | incomplete | unreadable
+
+// What other programs do in one second, and how the scan at its end goes.
+data Second { deeds: Deeds, scan: Visibility }
+type Seconds = List<Second> where it.size <= 16
+
+// The folder as it really is. This disk has no birth times, so a file is known by its inode alone.
+data ModelFile { inode: Int, size: Int }
+type ModelFolder { files: Map<Name, ModelFile> = Map(), subfolder: Int = 0 }
+
+fn ModelFolder.path(self, name: Name) -> Path {
+  if name < 2 { "stage/{name}" } else { "stage/sub{@subfolder}/{name}" }
+}
+
+// Creates the file if it's missing, and returns its inode.
+fn resize(path: Path, size: Size) -> Int {
+  main_host()
+    .run_function(
+      () => {
+        file = io.open_to_write(path, durable: false)
+        file.resize(size)
+        file_details.metadata_of(file).inode
+      } catch e {
+        panic("{e}")
+      }
+    )
+}
+
+// Does it on the simulated machine too.
+fn ModelFolder.apply(edit self, deed: Deed) {
+  match deed {
+    :write(name, size) => @files[name] = ModelFile { inode: resize(@path(name), size), size }
+    :remove(name) => if @files.swap_remove(name) is not none { remove_file(@path(name).display()) }
+    :move(from, to) => if @files.swap_remove(from) is some(file) {
+      rename(@path(from), @path(to))
+      @files[to] = file
+    }
+    :rename_folder => {
+      rename("stage/sub{@subfolder}", "stage/sub{@subfolder + 1}")
+      @subfolder += 1
+    }
+  }
+}
+
+// The wrapper, with a window of 3 s and a lookahead of 2 s. A sample is its seconds and its bytes.
+type ModelWrapper {
+  sizes: Map<Int, Int> = Map(),  // by inode
+  fills: List<(Int, Int)> = [],
+  drains: List<(Int, Int)> = [],
+  late: Int = 0,
+  was_running: Bool = false,
+  unscanned_seconds: Int = 0,
+  is_paused: Bool = false,
+  is_held: Bool = false,
+  produced: Int = 0,
+  drained: Int = 0,
+  peak: Int = 0,
+}
+
+fn ModelWrapper.is_stopped(self) -> Bool { @is_paused or @is_held }
+fn ModelWrapper.backlog(self) -> Int { @sizes.values().sum() }
+
+fn in_window(samples: [(Int, Int)]) -> List<(Int, Int)> {
+  var recent = List<(Int, Int)>()
+  for sample in reverse samples {
+    if recent.sum(kept => kept.0) < 3 { recent.push(sample) }
+  }
+
+  recent
+}
+
+fn rate(samples: [(Int, Int)]) -> Int {
+  recent = in_window(samples)
+  if recent.is_empty() { 0 } else { recent.sum(kept => kept.1) / recent.sum(kept => kept.0) }
+}
+
+fn ModelWrapper.projected(self) -> Int {
+  largest_step = in_window(@fills).map(kept => kept.1).max() else 0
+  @backlog() + largest_step + @late + 2 * max(rate(@fills) - rate(@drains), 0)
+}
+
+fn ModelWrapper.scan(edit self, folder: ModelFolder, visibility: Visibility) {
+  @unscanned_seconds += 1
+  if visibility is :unreadable {
+    @is_held = true
+    return
+  }
+
+  var sizes = if visibility is :whole { Map<Int, Int>() } else { copy @sizes }
+  for _, file in folder.files { sizes[file.inode] = file.size }
+  inodes = Set.of(sizes.keys() + @sizes.keys())
+  changes = inodes.map(inode => (sizes.get(inode) else 0) - (@sizes.get(inode) else 0))
+  produced = changes.sum(change => max(change, 0))
+  drained = changes.sum(change => max(-change, 0))
+  @sizes = sizes
+  @produced += produced
+  @drained += drained
+  @peak = max(@peak, @backlog())
+
+  seconds = replace(edit @unscanned_seconds, 0)
+  @drains.push((seconds, drained))
+  if @is_stopped() {
+    @late = produced + if @was_running { 0 } else { @late }
+  } else {
+    @fills.push((seconds, produced))
+  }
+
+  @was_running = not @is_stopped()
+  @is_held = false
+  @is_paused = if @is_paused {
+    visibility is :incomplete or @backlog() >= 500
+  } else {
+    @projected() > 1000
+  }
+}
+
+fn pass_second(visibility: Visibility) {
+  if visibility is :incomplete { lose_changes() }
+  if visibility is :unreadable { rename("stage", "away") }
+  pass(1s)
+  if visibility is :unreadable { rename("away", "stage") }
+}
+
+test "the pauses and the report agree with a plain model" (seconds: Seconds) {
+  with_tool(() => {
+    write_file("stage/sub0/.keep", "")
+    process = start_run(1h, "--window 3s --verbose")
+    var folder = ModelFolder {}, model = ModelWrapper {}, half_seconds_lost = 0, pauses = 0
+    for second in seconds {
+      for deed in second.deeds { folder.apply(deed) }
+      (was_paused, was_stopped) = (model.is_paused, is_stopped())
+      pass_second(second.scan)
+      model.scan(folder, second.scan)
+      expect is_stopped() == model.is_stopped()
+      if second.scan is not :unreadable {
+        expect last_line(process).contains("projected {sizes.show(model.projected())},")
+      }
+
+      // The harms, which only depend on what's really in the folder.
+      usage = folder.files.values().sum(file => file.size)
+      if usage > 1000 or (was_paused and usage >= 500) { expect is_stopped() }
+
+      half_seconds_lost += [was_stopped, is_stopped()].count(stopped => stopped)
+      if is_stopped() and not was_stopped { pauses += 1 }
+    }
+
+    process.signal(:term)
+    expect process.wait_for_exit(1s) == 143
+    model.scan(folder, :whole)
+    report = process.stderr().lines().last_items(6).join("\n")
+    lost = (F64(half_seconds_lost) / 2).to_fixed(2)
+    for line in [
+      "time lost: {lost} s of {seconds.size}.50 s, in {pauses} pause",
+      "largest overshoot: {max(model.peak - 1000, 0)} bytes",
+      "peak backlog: {model.peak} bytes",
+      "final backlog: {model.backlog()} bytes",
+      "produced: {model.produced} bytes",
+      "drained: {model.drained} bytes",
+    ] {
+      expect report.contains(line)
+    }
+
+    for name, file in folder.files {
+      expect read_file_bytes(folder.path(name).display())?.size == file.size
+    }
   })
 }
