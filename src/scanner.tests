@@ -46,6 +46,9 @@ test "a file counts even if it can't be opened" {
   stage("private", 5)
   file_details.chmod("stage/private", 0)
   expect scan_stage().sizes() == [5]
+
+  // A made-up birth time would have it pass for a new file once it can be opened.
+  expect scan_stage().files.all((_, file) => file.created is none)
 }
 
 test "a folder that can't be read fails the scan, unless it's lost+found" {
@@ -55,8 +58,9 @@ test "a folder that can't be read fails the scan, unless it's lost+found" {
   file_details.chmod("stage/lost+found", 0)
   expect scan_stage().sizes() == [1]
 
-  stage("private/x", 3)
-  file_details.chmod("stage/private", 0)
+  folder = each("private", "night/lost+found")
+  stage("{folder}/x", 3)
+  file_details.chmod(system.any_path("stage/{folder}"), 0)
   expect scan_stage() fails io.Error { reason: :denied, .. }
 }
 
@@ -70,6 +74,40 @@ test "a file's birth time is only read again once the file has changed" {
   io.rename("stage/a", "stage/b")
   FileInfo.id_of.answer_next(:ok(FileIdentity { mount: 1, created: 78 }))
   expect scan_stage(first.files).files.values().map(file => file.created) == [78]
+}
+
+test "a birth time isn't taken from another file that has just got the name" {
+  stage("a", 1)
+  Fs.files["other"] = []
+  other = file_details.metadata_of(io.open("other"))
+  FileInfo.id_of.answer_next(:ok(FileIdentity { mount: 1, created: 77 }))
+
+  // The look at its name finds one file, and opening it finds another.
+  FileInfo.stat.answer_next(:ok(other))
+  found = scan_stage().files.get(Inode { device: other.device, number: other.inode })
+  expect found is some(file) and file.created is none
+}
+
+// Gives every file the same inode number, and a disk of its own.
+data DiskPerFile {}
+
+DiskPerFile is FileInfo {
+  fn stat(self, at: system.At, follow: Bool) -> FileInfo.stat {
+    match FileInfo.stat(at, follow) {
+      :ok(file) if file.kind is :file => :ok(unix.Metadata { ..file, device: file.inode, inode: 1 })
+      answer => answer
+    }
+  }
+
+  forward stat_of, id_of, read_folder, read_names, open_parent, read_link_in, disk_space
+  forward get_attribute, read_attributes, check_access, has_writer_in, real_path_of, take_cause
+  forward forget_causes, are_new_files_private
+}
+
+test "files on two disks count apart, even with the same inode number" {
+  stage("a", 1)
+  stage("mounted/b", 2)
+  with FileInfo = DiskPerFile {} { expect scan_stage().sizes() == [1, 2] }
 }
 
 type Meddling = wait | rename(from: Text, to: Text) | remove(Text)
@@ -181,6 +219,46 @@ test "a scan during which changes were lost is incomplete, and the next one isn'
   Watch.emit(-1, :events_lost, false, 0, [])
   expect not scanner.scan(Map()).is_complete
   expect scanner.scan(Map()).is_complete
+}
+
+// Has the next read report `count` of this change, for the watch whose id is 77.
+fn report_next(kind: unix.ChangeKind, name: Str = "", count: Size = 1) {
+  Watch.read.answer_next(:ok(List.filled(count, unix.Change { id: 77, kind, name: name.bytes })))
+}
+
+test "a scan isn't complete until it has read the whole queue" {
+  stage("a", 1)
+  for _ in 0..10 { report_next(:written, "a", count: 100) }
+  report_next(:events_lost)
+  expect not scan_stage().is_complete
+}
+
+test "a scan is incomplete if the staging folder itself goes away" {
+  stage("a", 1)
+  Watch.add.answer_next(:ok(77))
+  report_next(:watch_ended)
+  expect not scan_stage().is_complete
+}
+
+test "a name that has arrived but can't be examined fails the scan" {
+  stage("lost+found/x", 1)
+  file_details.chmod("stage/lost+found", 0)
+  Watch.add.answer_next(:ok(77))
+  report_next(:moved_here, "lost+found/x")
+  expect scan_stage() fails io.Error { reason: :denied, .. }
+}
+
+test "a scan fails if it can't follow renames, and leaves no watch behind" {
+  stage("a", 1)
+  var scanner = open_scanner()
+  match each(0..3) {
+    0 => Watch.add.answer_next(:failed(:other))
+    1 => Watch.read.answer_next(:failed(:other))
+    else => Watch.read.answer_next(:malformed)
+  }
+
+  expect scanner.scan(Map()) fails io.Error { reason: :other, .. }
+  expect Watch.remove.calls.size == Watch.add.calls.count(call => call.result is some(:ok(_)))
 }
 
 test "running out of watches fails the scan, and gives them back" {
