@@ -18,6 +18,10 @@ claim before exec.start(_, start) {
   start.input is :inherit | :discard and start.output is :inherit and start.error is :inherit
 }
 
+// The run waits for all that the converter starts, and the runtime kills it all if the wrapper
+// ends.
+claim before exec.start(_, start) { start.group == :tree(forever) }
+
 // Nothing gets around the gate to continue the converter, apart from a cancel.
 claim never uses Converter.resume except [Gate.steer, Converter.cancel]
 claim never uses Exec.signal except [Converter.pause, Converter.resume, Converter.cancel]

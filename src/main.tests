@@ -169,16 +169,23 @@ test "the converter is held while the folder can't be scanned" {
     rename("away", "stage")
     pass(1s)
     expect Exec.signals.last() == :cont
+
+    // The same failure is news again once a scan has worked.
+    rename("stage", "away")
+    pass(3s)
+    expect process.stderr().count("can't scan: \"stage\": no such file or folder") == 2
   })
 }
 
 test "an incomplete scan doesn't start the converter" {
   with_tool(() => {
     lose_changes()
-    _ = start_run(1h)
+    process = start_run(2s)
     expect not Exec.calls.any(words => words[0] == "convert")
     pass(1s)
     expect Exec.calls.last() == ["convert"]
+    expect process.wait_for_exit(2s) == 0
+    expect process.stderr().contains("time lost: 1.00 s of 3.00 s")
   })
 }
 
@@ -219,6 +226,18 @@ test "the report has the time lost, and an overshoot that comes with the last wr
   })
 }
 
+test "there's still a report, and the converter's exit code, if the last scan fails" {
+  with_tool(() => {
+    process = start_run(1.75s)
+    stage("a", 10)
+    pass(1s)
+    rename("stage", "away")
+    expect process.wait_for_exit(1s) == 0
+    expect process.stderr().contains("can't scan, so the report is as of an earlier scan")
+    expect process.stderr().contains("final backlog: 10 bytes")
+  })
+}
+
 test "a cancel reaches a paused converter, and there's still a report" {
   with_tool(() => {
     signal: unix.SignalKind = each(:term, :int, :hup, :quit)
@@ -241,6 +260,9 @@ test "a converter that ignores a cancel is killed after the grace period" {
     process.signal(:term)
     expect process.wait_for_exit(grace - 100ms) is none and not Exec.signals.has(:kill)
     expect process.wait_for_exit(200ms) == 143 and Exec.signals.has(:kill)
+
+    // The grace period is part of the run, and isn't time lost.
+    expect process.stderr().contains("time lost: 0.00 s of {grace.seconds() + 1}.00 s")
   })
 }
 
@@ -267,6 +289,12 @@ test "Ctrl-Z holds the converter too, and isn't a way out of a pause" {
     process.signal(:cont)
     pass(100ms)
     expect is_stopped() == was_paused
+
+    // The time that it's held is lost too.
+    process.signal(:term)
+    expect process.wait_for_exit(1s) == 143
+    lost = if was_paused { "5.60" } else { "5.00" }
+    expect process.stderr().contains("time lost: {lost} s of 6.60 s, in 1 pause\n")
   })
 }
 
@@ -274,6 +302,7 @@ test "a pause in which nothing drains goes on, with one warning for each stall" 
   with_tool(() => {
     warning = "still paused, and nothing has drained for 60s"
     process = start_run(1h)
+    pass(each(0s, 2m))
     stage("a", 2000)
     pass(59s)
     expect process.stderr().count(warning) == 0

@@ -1,5 +1,6 @@
 #!/usr/bin/env python3
 """Runs the built program on real processes, and checks which of them it stops."""
+import fcntl
 import os
 import re
 import resource
@@ -146,6 +147,18 @@ def a_log_that_nobody_reads_doesnt_stop_the_watching():
     assert all(line.count("backpause: ") == 1 for line in log.splitlines())
     assert "backpause: paused: backlog 1.9 KiB" in log
     assert float(re.search(r"time lost: ([0-9.]+) s .* in 1 pause\n", log)[1]) >= 0.25
+
+
+@case
+def a_line_that_had_to_wait_is_sent_once_there_is_room():
+    reader, writer = os.pipe()
+    filler = os.write(writer, bytes(fcntl.fcntl(writer, fcntl.F_GETPIPE_SZ)))
+    run = Run(MARKS, "sh", "-c", "echo $$ > shell.pid; exec sleep 100", stderr=writer)
+    read_pid("shell")
+    assert os.read(reader, filler) == bytes(filler)
+    wait_until(lambda: select.select([reader], [], [], 0)[0])
+    assert os.read(reader, filler).startswith(b"backpause: running: ")
+    run.cancel()
 
 
 @case
