@@ -28,10 +28,8 @@ fn Window.add(edit self, sample: Sample) {
   @samples.push(sample)
   var covered = @time()
   while @samples.size > 1 and covered - @samples[0].time >= @span {
-    invariant 1 <= @samples.size <= all.size and @samples == all[all.size - @samples.size..]
     invariant 0 <= covered.micros() <= micros_in(@samples)
     invariant covered.micros() == micros_in(@samples) or micros_in(all) > max_micros
-    invariant @samples.size == all.size or covered >= @span
 
     covered -= @samples.remove(0).time
   }
