@@ -6,6 +6,7 @@ import exec
 import io
 import ./converter { CannotSignal, CannotStart, Converter }
 import ./gate { Gate }
+import ./ledger { Ledger }
 import ./policy { Marks }
 import ./sizes { Mark }
 import ./supervisor { Settings }
@@ -22,8 +23,9 @@ claim before exec.start(_, start) {
 // ends.
 claim before exec.start(_, start) { start.group == :tree(forever) }
 
-// Nothing gets around the gate to continue the converter, apart from a cancel.
+// Nothing gets around the gate to start or continue the converter, apart from a cancel.
 claim never uses Converter.resume except [Gate.steer, Converter.cancel]
+claim never uses exec.start except [Gate.steer]
 claim never uses Exec.signal except [Converter.pause, Converter.resume, Converter.cancel]
 
 claim never uses ProcessControl.signal_exact except [
@@ -38,6 +40,9 @@ claim before ProcessControl.signal(_, kind) { kind is :stop }
 // The gate only hears of a scan or a Ctrl-Z, and a cancel only comes at the end of the run.
 claim never uses Gate.steer except [supervisor.Supervisor.step, supervisor.Supervisor.suspend]
 claim never uses Converter.cancel except [supervisor.Supervisor.finish]
+
+// No scan is entered in the ledger behind the back of the rates and the report.
+claim never uses Ledger.record except [supervisor.Supervisor.measure]
 
 // Each part is set up as the command line says.
 claim before supervisor.run(folder, _, settings) {
