@@ -14,16 +14,23 @@ const max_micros = 1 << 60
 
 spec fn micros_in(samples: [Sample]) -> Int { samples.sum(sample => sample.time.micros()) }
 
+// Whether this is `earlier` with `sample` added. Only the oldest samples are forgotten, and just
+// those that the span can do without.
+spec fn Window.follows(self, earlier: Window, sample: Sample) -> Bool {
+  all = earlier.samples + [sample]
+  @span == earlier.span
+    and 1 <= @samples.size <= all.size
+    and @samples == all[all.size - @samples.size..]
+    and (@samples.size == all.size or micros_in(@samples) >= @span.micros())
+    and (@samples.size == 1
+      or micros_in(@samples[1..]) < @span.micros()
+      or micros_in(all) > max_micros)
+}
+
 fn Window.add(edit self, sample: Sample) {
   spec all = old @samples + [sample]
-  claim @samples.last() == sample and @span == old @span
-
-  // Only the oldest samples are forgotten, and only while the rest still cover the span.
-  claim @samples.size <= all.size and @samples == all[all.size - @samples.size..]
-  claim @samples.size == all.size or micros_in(@samples) >= @span.micros()
-  claim @samples.size == 1
-    or micros_in(@samples[1..]) < @span.micros()
-    or micros_in(all) > max_micros
+  claim @samples.last() == sample
+  claim @follows(old self, sample)
 
   @samples.push(sample)
   var covered = @time()
@@ -88,9 +95,11 @@ pub fn Forecast.new(window: Span, lookahead: Span) -> Forecast {
 // Notes what happened in the `time` since the scan before.
 pub fn Forecast.record(edit self, time: Span, flow: Flow, is_running: Bool) {
   claim @was_running == is_running and @lookahead == old @lookahead
-  claim @filling.span == old @filling.span and @draining.span == old @draining.span
-  claim @draining.samples.last() == Sample { time, bytes: flow.drained }
-  claim if is_running { @filling.samples.last()?.time == time }
+  claim @draining.follows(old @draining, Sample { time, bytes: flow.drained })
+  claim if is_running {
+    @filling.follows(old @filling, Sample { time, bytes: flow.produced })
+  }
+
   claim if is_running {
     @filling.samples.last()?.bytes == flow.produced and @late_bytes == old @late_bytes
   } else {

@@ -8,6 +8,7 @@ import ./converter { CannotSignal, CannotStart, Converter }
 import ./gate { Gate }
 import ./ledger { Ledger }
 import ./policy { Marks }
+import ./scanner { Scanner }
 import ./sizes { Mark }
 import ./supervisor { Settings }
 
@@ -41,7 +42,8 @@ claim before ProcessControl.signal(_, kind) { kind is :stop }
 claim never uses Gate.steer except [supervisor.Supervisor.step, supervisor.Supervisor.suspend]
 claim never uses Converter.cancel except [supervisor.Supervisor.finish]
 
-// No scan is entered in the ledger behind the back of the rates and the report.
+// No scan is made behind the back of the rates, the report or, until the run is over, the gate.
+claim never uses Scanner.scan except [supervisor.Supervisor.step, supervisor.Supervisor.finish]
 claim never uses Ledger.record except [supervisor.Supervisor.measure]
 
 // Each part is set up as the command line says.
