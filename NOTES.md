@@ -34,7 +34,8 @@
 - Ctrl-Z holds the converter too. Time that it's held counts as lost, and as a pause.
 - A converter that someone else continues during a pause is stopped again at the next scan.
 - The run lasts until every process that the converter started has ended, even a daemon.
-- If the wrapper is killed, or can't signal the converter's group, the converter is killed too.
+- If the wrapper is killed, or can't signal the converter's group, the converter is killed too,
+  and there's no report.
 - A process that has become another user's, as under sudo, can't be paused, and is passed over.
 - The converter shares the wrapper's streams, but gets no input if that would be a terminal.
 - After a minute's pause with nothing drained there's one warning, and another for each new stall.
