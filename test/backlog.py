@@ -1,7 +1,9 @@
 #!/usr/bin/env python3
 """Runs the built program on a real folder, while other processes fill, rename and drain it."""
+import fcntl
 import itertools
 import os
+import signal
 import sys
 import time
 
@@ -166,3 +168,14 @@ def a_pause_ends_in_a_tree_with_more_folders_than_inotify_can_queue():
     os.remove("stage/old")
     wait_until(lambda: "running" in run.log())
     assert run.wait() == 0 and run.reported("drained") == 2000
+
+
+@case
+def a_scan_doesnt_wait_for_a_file_that_another_program_holds():
+    signal.signal(signal.SIGIO, lambda *_: None)
+    with open("stage/held", "w+b") as file:
+        file.truncate(2000)
+        fcntl.fcntl(file, fcntl.F_SETLEASE, fcntl.F_WRLCK)
+        run = Run("--high 1000 --low 500", "true")
+        wait_until(lambda: "paused: backlog 1.9 KiB" in run.log())
+        run.cancel()
