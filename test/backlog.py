@@ -173,9 +173,22 @@ def a_pause_ends_in_a_tree_with_more_folders_than_inotify_can_queue():
 @case
 def a_scan_doesnt_wait_for_a_file_that_another_program_holds():
     signal.signal(signal.SIGIO, lambda *_: None)
-    with open("stage/held", "w+b") as file:
-        file.truncate(2000)
-        fcntl.fcntl(file, fcntl.F_SETLEASE, fcntl.F_WRLCK)
-        run = Run("--high 1000 --low 500", "true")
-        wait_until(lambda: "paused: backlog 1.9 KiB" in run.log())
-        run.cancel()
+    holds = [
+        (fcntl.flock, fcntl.LOCK_EX),
+        (fcntl.lockf, fcntl.LOCK_EX),
+        (fcntl.fcntl, fcntl.F_SETLEASE, fcntl.F_WRLCK),
+    ]
+
+    for (hold, *arguments), comes_midway in itertools.product(holds, (False, True)):
+        with open("held", "w+b") as file:
+            file.truncate(2000)
+            hold(file, *arguments)
+            if not comes_midway:
+                os.rename("held", "stage/held")
+            run = Run("--high 1000 --low 500 --interval 1ms", *IDLE)
+            if comes_midway:
+                wait_until(lambda: "running" in run.log())
+                os.rename("held", "stage/held")
+            wait_until(lambda: "paused: backlog 1.9 KiB" in run.log())
+            run.cancel()
+        os.remove("stage/held")
