@@ -6,6 +6,7 @@
 import file_details
 import io
 import system
+import tasks
 import unix
 import ./arrivals { Arrivals, join }
 import ./ledger { Inode, Scan, Sighting }
@@ -121,7 +122,8 @@ fn Search.examine(edit self, folder: io.Folder, name: Str) -> system.FileKind? {
 
 // The system only tells this of an open file. One that can't be opened still counts, by its inode.
 fn birth_time(folder: io.Folder, name: Str, expected: unix.Metadata) -> Int? {
-  file = folder.open(name) catch _ { return none }
+  // With no limit, this would wait for another program's lease to end, while the converter ran on.
+  file = tasks.limit_waits(0s, () => folder.open(name)) catch _ { return none }
   :ok(opened) = FileInfo.stat_of(file.handle) else return none
   :ok(identity) = FileInfo.id_of(file.handle) else return none
   if opened.is_same_file(expected) { identity.created } else { none }
