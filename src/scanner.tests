@@ -13,10 +13,10 @@ fn stage(path: Str, size: Size) { Fs.files["stage/{path}"] = List.filled(size, u
 
 fn Scan.sizes(self) -> List<Int> { @files.map((_, file) => Int(file.size)).sorted() }
 
-fn open_scanner() -> Scanner {
+fn open_scanner(top: Path = "stage") -> Scanner {
   // A real read of changes that are already queued returns at once. By default a fake one is late.
   sim.set_max_delay(0ms)
-  Scanner.open("stage")
+  Scanner.open(top)
 }
 
 fn scan_stage(known: Map<Inode, Sighting> = Map()) -> Scan {
@@ -288,4 +288,34 @@ test "the changes that overflow the queue as a scan ends don't spoil the next on
   for number in 0..each(1, 200) { stage("{number}/a", 1) }
   var scanner = open_scanner()
   for _ in 0..3 { expect scanner.scan(Map()).is_complete }
+}
+
+// For each watch that's added, whether stage/parent has another name at that moment.
+type RenamedParent { turns: List<Bool> }
+
+RenamedParent is Watch {
+  fn add(edit self, watcher: unix.Watcher, path: Path) -> Watch.add {
+    is_away = not @turns.is_empty() and @turns.remove(0)
+    if is_away {
+      meddle(:rename("parent", "away")) catch e { panic("{e}") }
+    }
+
+    answer = Watch.add(watcher, path)
+    if is_away {
+      meddle(:rename("away", "parent")) catch e { panic("{e}") }
+    }
+
+    answer
+  }
+
+  forward open, add_tree, remove, read, close
+}
+
+test "a scan that lost a subfolder to renames above the staging folder isn't complete"
+    with Watch = RenamedParent { turns: [false, true, false, true] } {
+  stage("parent/top/night/a", 1)
+  var scanner = open_scanner("stage/parent/top")
+  expect not scanner.scan(Map()).is_complete
+  next = scanner.scan(Map())
+  expect next.is_complete and next.sizes() == [1]
 }
