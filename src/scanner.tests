@@ -319,3 +319,14 @@ test "a scan that lost a subfolder to renames above the staging folder isn't com
   next = scanner.scan(Map())
   expect next.is_complete and next.sizes() == [1]
 }
+
+test "a scan that passes for complete has every file, whenever its path led nowhere" {
+  stage("parent/top/a", 1)
+  stage("parent/top/night/b", 2)
+  stage("parent/top/night/deep/c", 3)
+  with Watch = RenamedParent { turns: List.filled_by(6, _ => each(false, true)) } {
+    var scanner = open_scanner("stage/parent/top")
+    found = scanner.scan(Map()) catch io.Error { reason: :missing, .. } { return }
+    if found.is_complete { expect found.sizes() == [1, 2, 3] }
+  }
+}
