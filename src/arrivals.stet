@@ -38,7 +38,11 @@ pub fn Arrivals.watch(edit self, folder: Str) {
   match Watch.add(@watcher, path) {
     :ok(id) => @folders[id] = folder
     :failed(:full) => fail OutOfWatches {}
-    :failed(reason) => fail io.error(path, reason)
+    :failed(reason) => {
+      // The folder may still be there, since a rename above `top` also makes its path go missing.
+      @has_missed_some = true
+      fail io.error(path, reason)
+    }
   }
 }
 
