@@ -192,3 +192,27 @@ def a_scan_doesnt_wait_for_a_file_that_another_program_holds():
             wait_until(lambda: "paused: backlog 1.9 KiB" in run.log())
             run.cancel()
         os.remove("stage/held")
+
+
+@case
+def a_pause_ends_while_another_program_keeps_writing_in_a_large_folder():
+    for number in range(100_000):
+        stage(number, 0)
+    stage("old", 2000)
+    run = Run("--high 1000 --low 500 --interval 1ms --verbose", "true")
+    wait_until(lambda: "paused" in run.log())
+
+    with open("stage/a", "wb") as one, open("stage/b", "wb") as other:
+        def write_until(condition):
+            deadline = time.monotonic() + 30
+            while not condition():
+                assert time.monotonic() < deadline, "timed out"
+                for file in (one, other) * 1000:
+                    os.pwrite(file.fileno(), b"x", 0)
+
+        lines = run.log().count("\n")
+        write_until(lambda: run.log().count("\n") > lines)
+        os.remove("stage/old")
+        write_until(lambda: "running" in run.log())
+
+    assert run.wait() == 0
