@@ -25,6 +25,9 @@ pub OutOfWatches is Shown {
 // Waiting for an empty read wouldn't do, since a busy writer may never allow one.
 const short_read = 15
 
+// Writers that outrun the reads mustn't keep a scan from going on.
+const max_reads_in_a_row = 16
+
 pub fn Arrivals.open(top: Path) -> Arrivals {
   match Watch.open() {
     :ok(watcher) => Arrivals { top, watcher }
@@ -59,6 +62,13 @@ pub fn Arrivals.collect(edit self) -> ignorable Bool {
     :canceled | :timed_out => true
     :failed(reason) => fail io.error(@top, reason)
     :malformed => fail io.error(@top, :other)
+  }
+}
+
+// Keeps the system's queue from overflowing, which every write in a watched folder adds to.
+pub fn Arrivals.make_room(edit self) {
+  for _ in 0..max_reads_in_a_row {
+    if @collect() { return }
   }
 }
 

@@ -95,12 +95,29 @@ fn has_vanished(reason: system.FsError) -> Bool { reason is :missing | :not_fold
 fn Search.visit(edit self, folder: io.Folder, path: Str, edit watched: Arrivals) -> List<Text> {
   watched.watch(path)
   var subfolders = List<Text>()
-  for index, name in folder.list_names() {
-    if index % names_between_reads == 0 { watched.collect() }
+  for index, name in list_names(folder, edit watched) {
+    if index % names_between_reads == 0 { watched.make_room() }
     if @examine(folder, name) == :folder { subfolders.push(join(path, name)) }
   }
 
   subfolders
+}
+
+// Lists in batches, since the queue could overflow in the time that a large folder takes.
+fn list_names(folder: io.Folder, edit watched: Arrivals) -> List<Text> {
+  var names = List<Text>()
+  loop {
+    batch = match FileInfo.read_names(folder.handle, start: names.is_empty()) {
+      :ok(entries) => entries
+      :failed(reason) => fail folder.error("", reason)
+    }
+
+    if batch.is_empty() { return names }
+    for entry in batch {
+      names.push(entry.text())
+      if names.size % names_between_reads == 0 { watched.make_room() }
+    }
+  }
 }
 
 // Records the entry if it's a regular file. Returns its kind, or none if it has vanished.
