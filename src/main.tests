@@ -298,6 +298,16 @@ test "Ctrl-Z holds the converter too, and isn't a way out of a pause" {
   })
 }
 
+test "a Ctrl-Z that's been followed by SIGCONT by the time it's read doesn't stop the run" {
+  with_tool(() => {
+    process = start_run(5s)
+    process.signal(:tstp)
+    process.signal(:cont)
+    expect process.wait_for_exit(10s) == 0
+    expect ProcessControl.signal never called
+  })
+}
+
 test "a pause in which nothing drains goes on, with one warning for each stall" {
   with_tool(() => {
     warning = "still paused, and nothing has drained for 60s"
