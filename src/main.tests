@@ -308,6 +308,18 @@ test "a Ctrl-Z that's been followed by SIGCONT by the time it's read doesn't sto
   })
 }
 
+test "the wrapper only stops itself if no signal that has come asks for anything else" {
+  with_tool(() => {
+    signals: List<unix.SignalKind> = List.filled_by(3, _ => each(:tstp, :cont, :term))
+    process = start_run(5s)
+    for signal in signals { process.signal(signal) }
+    is_suspended = signals.all(signal => signal is :tstp)
+    exit_code = process.wait_for_exit(10s)
+    expect ProcessControl.signal.calls.size == if is_suspended { 1 } else { 0 }
+    expect exit_code == if is_suspended { none } else if signals.has(:term) { 143 } else { 0 }
+  })
+}
+
 test "a pause in which nothing drains goes on, with one warning for each stall" {
   with_tool(() => {
     warning = "still paused, and nothing has drained for 60s"
