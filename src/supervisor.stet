@@ -9,6 +9,7 @@ import ./gate { Gate }
 import ./ledger { Ledger }
 import ./logbook { Logbook }
 import ./policy { Marks, Reading, State }
+import ./requests { Request }
 import ./scanner { Scanner }
 import ./sizes
 import ./tally { Tally }
@@ -77,7 +78,7 @@ pub fn run(folder: Path, take command: exec.Command, settings: Settings) -> Outc
     stall_warning_due: Clock.monotonic() + stall_time,
   }
 
-  sockets.receive_signals([:int, :term, :hup, :quit, :tstp, :cont], signals => {
+  sockets.receive_signals(requests.signal_kinds, signals => {
     outcome = supervisor.supervise(signals)
     supervisor.finish(outcome)
     outcome
@@ -95,6 +96,11 @@ fn Supervisor.supervise(edit self, signals: sockets.SignalQueue) -> Outcome {
 
   // It only waits longer than the interval for a signal once it has held the converter.
   claim before sockets.SignalQueue.next(_, wait) {
+    wait <= old @settings.interval
+      or (last Gate.steer(_, reading, _) returned _ and reading is none)
+  }
+
+  claim before requests.next(_, wait) {
     wait == old @settings.interval
       or (last Gate.steer(_, reading, _) returned _ and reading is none)
   }
@@ -108,22 +114,29 @@ fn Supervisor.supervise(edit self, signals: sockets.SignalQueue) -> Outcome {
     @log.send()
     @step()
     @tally.note_state(Clock.monotonic(), is_stopped: @gate.state is not :running)
-    (exit, received) = tasks.race(() => @gate.wait(), () => signals.next(wait: @settings.interval))
+    (exit, received) =
+      tasks.race(() => @gate.wait(), () => requests.next(signals, @settings.interval))
     if exit is some(status) { return :ended(status) }
-    signal = if received == :tstp { @suspend(signals) } else { received }
-    if signal is some(kind) and kind is not :cont { return :canceled(kind) }
+    request = if received == :suspend { @suspend(signals) } else { received }
+    if request is some(:cancel(signal)) { return :canceled(signal) }
   }
 }
 
 // Handles Ctrl-Z, which would otherwise leave the converter running with nobody watching. Returns
-// the signal that ends the suspension.
-fn Supervisor.suspend(edit self, signals: sockets.SignalQueue) -> unix.SignalKind? {
+// the request that ends the suspension.
+fn Supervisor.suspend(edit self, signals: sockets.SignalQueue) -> Request? {
   claim before Gate.steer(_, reading, _) { reading is none }
   claim if succeeds and (old @gate).has_child_if_due() { @gate.has_child_if_due() }
-  claim if succeeds { result != :tstp and sockets.SignalQueue.next returned result }
+  claim if succeeds { result != :suspend }
+  claim if succeeds and result is some(:cancel(signal)) {
+    signal is not :cont | :tstp and sockets.SignalQueue.next returned some(signal)
+  }
 
   @gate.steer(none, state => @log.add(state_line(state, "the wrapper is suspended")))
   @tally.note_state(Clock.monotonic(), is_stopped: true)
+
+  // Holding the converter takes a while, in which SIGCONT may have come.
+  if requests.next(signals, 0s) is some(request) and request is not :suspend { return request }
 
   // A container's first process can't stop itself, so it only waits.
   pid = Process.pid()
@@ -132,8 +145,8 @@ fn Supervisor.suspend(edit self, signals: sockets.SignalQueue) -> unix.SignalKin
   }
 
   loop {
-    signal = signals.next()
-    if signal != :tstp { return signal }
+    request = requests.next(signals, forever)
+    if request != :suspend { return request }
   }
 }
 
