@@ -3,6 +3,7 @@ import exec { Script }
 import file_details
 import io
 import sim
+import sockets { Signals }
 import tasks
 import unix
 import server/scenarios {
@@ -273,6 +274,22 @@ test "a run can be canceled before the converter has started" {
     process.signal(:int)
     expect process.wait_for_exit(1s) == 130
     expect not Exec.calls.any(words => words[0] == "convert")
+  })
+}
+
+test "a cancel that comes during a scan keeps that scan from starting the converter" {
+  with_tool(() => {
+    was_waiting = each(false, true)
+    if was_waiting { stage("old", 2000) } else { Signals.received.answer_next(:ok(:int)) }
+    process = start_run(1h)
+    if was_waiting {
+      remove_file("stage/old")
+      Signals.received.answer_next(:ok(:int))
+    }
+
+    expect process.wait_for_exit(1s) == 130
+    expect not Exec.calls.any(words => words[0] == "convert")
+    expect process.stderr().contains(if was_waiting { "in 1 pause\n" } else { "in 0 pauses\n" })
   })
 }
 
