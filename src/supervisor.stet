@@ -176,6 +176,8 @@ spec fn scan_is_below_low(marks: Marks) -> Bool {
   last Scanner.scan returned scan and scan.is_complete and scan.total_size() < marks.low
 }
 
+spec fn is_canceled() -> Bool { requests.next returned some(:cancel(_)) }
+
 fn Supervisor.step(edit self) {
   proved require @gate.has_child_if_due()
   spec marks = old @gate.marks
@@ -201,6 +203,11 @@ fn Supervisor.step(edit self) {
 
   claim before Converter.resume(_) { old @gate.state is not :paused or scan_is_below_low(marks) }
   claim before Converter.start(_) { last Scanner.scan returned scan and scan.is_complete }
+
+  // A run that was canceled by the end of the scan starts nothing.
+  claim before Converter.start(_) {
+    not is_canceled() and after Supervisor.measure returned _ { requests.next called }
+  }
 
   reading = @measure() catch e {
     // Before anything has started, this is most likely a mistake on the command line.
