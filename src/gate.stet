@@ -14,6 +14,8 @@ pub type Gate {
 
 pub fn Gate.new(take command: exec.Command, marks: Marks) -> Gate { Gate { command, marks } }
 
+pub fn Gate.has_started(self) -> Bool { @child is not none }
+
 // This is only false after a start has failed, which ends the run.
 pub spec fn Gate.has_child_if_due(self) -> Bool {
   @state is :starting | :paused or @child is not none

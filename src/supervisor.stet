@@ -102,6 +102,7 @@ fn Supervisor.supervise(edit self, signals: sockets.SignalQueue) -> Outcome {
 
   claim before requests.next(_, wait) {
     wait == old @settings.interval
+      or (wait == 0s and Converter.start never called)
       or (last Gate.steer(_, reading, _) returned _ and reading is none)
   }
 
@@ -110,14 +111,19 @@ fn Supervisor.supervise(edit self, signals: sockets.SignalQueue) -> Outcome {
 
   loop {
     invariant @gate.has_child_if_due()
+    invariant @gate.has_started() or Converter.start never called
 
     @log.send()
-    @step()
-    @tally.note_state(Clock.monotonic(), is_stopped: @gate.state is not :running)
-    (exit, received) =
-      tasks.race(() => @gate.wait(), () => requests.next(signals, @settings.interval))
-    if exit is some(status) { return :ended(status) }
-    request = if received == :suspend { @suspend(signals) } else { received }
+    var request = @step(signals)
+    if request is none | some(:carry_on) {
+      @tally.note_state(Clock.monotonic(), is_stopped: @gate.state is not :running)
+      (exit, received) =
+        tasks.race(() => @gate.wait(), () => requests.next(signals, @settings.interval))
+      if exit is some(status) { return :ended(status) }
+      request = received
+    }
+
+    if request == :suspend { request = @suspend(signals) }
     if request is some(:cancel(signal)) { return :canceled(signal) }
   }
 }
@@ -178,12 +184,21 @@ spec fn scan_is_below_low(marks: Marks) -> Bool {
 
 spec fn is_canceled() -> Bool { requests.next returned some(:cancel(_)) }
 
-fn Supervisor.step(edit self) {
+// Until the converter has started, this also reads and returns any request that came during the
+// scan.
+fn Supervisor.step(edit self, signals: sockets.SignalQueue) -> Request? {
   proved require @gate.has_child_if_due()
   spec marks = old @gate.marks
 
+  claim if succeeds and is_canceled() { result is some(:cancel(_)) }
+  claim if (old @gate).has_started() { requests.next never called }
+  claim if succeeds { @gate.has_child_if_due() }
+  claim if succeeds and ((old @gate).has_started() or Converter.start called) {
+    @gate.has_started()
+  }
+
   // The gate is told of every scan, and of nothing else.
-  claim if succeeds {
+  claim if succeeds and not is_canceled() {
     Supervisor.measure.calls.size == 1 and Gate.steer.calls.size == 1
   }
 
@@ -197,7 +212,7 @@ fn Supervisor.step(edit self) {
 
   // A pause for backlog ends if a scan of the whole folder is below the low mark, and not
   // otherwise.
-  claim if old @gate.state is :paused and succeeds {
+  claim if old @gate.state is :paused and succeeds and not is_canceled() {
     @gate.state == if scan_is_below_low(marks) { State.running } else { State.paused }
   }
 
@@ -213,8 +228,11 @@ fn Supervisor.step(edit self) {
     // Before anything has started, this is most likely a mistake on the command line.
     if @gate.state is :starting { fail e }
     @step_blind("{e}")
-    return
+    return none
   }
+
+  request = if @gate.has_started() { none } else { requests.next(signals, 0s) }
+  if request is some(:cancel(_)) { return request }
 
   @scan_failure = none
   previous = @gate.state
@@ -222,6 +240,7 @@ fn Supervisor.step(edit self) {
   @gate.steer(reading, state => @log.add(state_line(state, details)))
   if @settings.is_verbose and @gate.state == previous { @log.add(state_line(@gate.state, details)) }
   @warn_if_stalled(details)
+  request
 }
 
 // The carrier may be down, or the backlog may be files that only the converter can finish.
