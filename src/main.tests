@@ -267,6 +267,21 @@ test "a converter that ignores a cancel is killed after the grace period" {
   })
 }
 
+test "an overshoot during a cancel's grace period is in the report" {
+  with_tool(() => {
+    Exec.register("convert", Script { steps: [:sleep(1h)], ignores_signals: true })
+    process = start_command("{marks} --interval 1s convert")
+    pass(500ms)
+    process.signal(:term)
+    pass(500ms)
+    stage("flushed", 5000)
+    pass(1s)
+    remove_file("stage/flushed")
+    expect process.wait_for_exit(10s) == 143
+    expect process.stderr().contains("largest overshoot: 4000 bytes")
+  })
+}
+
 test "a run can be canceled before the converter has started" {
   with_tool(() => {
     stage("old", 2000)
