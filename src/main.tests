@@ -282,6 +282,26 @@ test "an overshoot during a cancel's grace period is in the report" {
   })
 }
 
+test "an overshoot that lasts for an interval is reported, at any time in the converter's life" {
+  with_tool(() => {
+    Exec.register("convert", Script { steps: [:sleep(1h)], ignores_signals: true })
+    process = start_command("{marks} --interval 1s --grace 4s convert")
+    pass(250ms)
+    (base, burst_second) = (each(0, 2000), each(0..6))
+    stage("base", base)
+    for second in 0..6 {
+      stage("burst", if second == burst_second { 5000 } else { 0 })
+      pass(500ms)
+      if second == 2 { process.signal(:term) }
+      pass(500ms)
+    }
+
+    remove_file("stage/burst")
+    expect process.wait_for_exit(1s) == 143
+    expect process.stderr().contains("largest overshoot: {base + 4000} bytes")
+  })
+}
+
 test "a run can be canceled before the converter has started" {
   with_tool(() => {
     stage("old", 2000)
