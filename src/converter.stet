@@ -4,7 +4,6 @@
 // command under `timeout`, `setsid` or `mpirun`, and are found in /proc.
 import exec
 import system
-import tasks
 import unix
 import ./processes
 
@@ -90,11 +89,10 @@ pub fn Converter.resume(self) {
   @signal_group(:cont)
 }
 
-// Passes `signal` on, and kills whatever is still running after `grace`.
-pub fn Converter.cancel(self, signal: unix.SignalKind, grace: Duration) {
-  claim if succeeds {
-    Converter.wait returned some(_) or Exec.signal(kind: :kill, group: true) called
-  }
+// Passes `signal` on, and lets the converter act on it.
+pub fn Converter.cancel(self, signal: unix.SignalKind) {
+  claim before Converter.resume(_) { Exec.signal(kind: signal, group: true) called }
+  claim if succeeds { Converter.resume called }
 
   // A stopped process only acts on a signal once it's continued. In this order, it can't get back
   // to work between the two.
@@ -102,8 +100,9 @@ pub fn Converter.cancel(self, signal: unix.SignalKind, grace: Duration) {
   @signal_group(signal)
   for stray in strays { signal_stray(stray, signal) }
   @resume()
-  if tasks.limit_waits(grace, () => @wait()) is none { _ = exec.stop(@child, :kill, 0s) }
 }
+
+pub fn Converter.kill(self) { _ = exec.stop(@child, :kill, 0s) }
 
 fn Converter.strays(self) -> List<processes.Entry> {
   root = @root else return []

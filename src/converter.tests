@@ -86,6 +86,6 @@ test "a group that has just ended is no failure" {
 }
 
 test "a cancel reaches every stray before any is continued" {
-  start_family().cancel(:term, 1s)
+  start_family().cancel(:term)
   expect sent_to_strays() == [(30, :term), (20, :term), (20, :cont), (30, :cont)]
 }

@@ -51,10 +51,14 @@ pub fn Gate.steer(edit self, reading: Reading?, announce: fn(State)) {
   }
 }
 
-pub fn Gate.cancel(self, signal: unix.SignalKind, grace: Duration) {
+pub fn Gate.cancel(self, signal: unix.SignalKind) {
   claim if @child is not none { Converter.cancel called }
 
-  if @child is some(child) { child.cancel(signal, grace) }
+  if @child is some(child) { child.cancel(signal) }
+}
+
+pub fn Gate.kill(self) {
+  if @child is some(child) { child.kill() }
 }
 
 // Waits for the converter to end. Returns none if the wait is canceled.

@@ -27,7 +27,13 @@ claim before exec.start(_, start) { start.group == :tree(forever) }
 // Nothing gets around the gate to start or continue the converter, apart from a cancel.
 claim never uses Converter.resume except [Gate.steer, Converter.cancel]
 claim never uses exec.start except [Gate.steer]
-claim never uses Exec.signal except [Converter.pause, Converter.resume, Converter.cancel]
+
+claim never uses Exec.signal except [
+  Converter.pause,
+  Converter.resume,
+  Converter.cancel,
+  Converter.kill,
+]
 
 claim never uses ProcessControl.signal_exact except [
   Converter.pause,
@@ -41,6 +47,7 @@ claim before ProcessControl.signal(_, kind) { kind is :stop }
 // The gate only hears of a scan or a Ctrl-Z, and a cancel only comes at the end of the run.
 claim never uses Gate.steer except [supervisor.Supervisor.step, supervisor.Supervisor.suspend]
 claim never uses Converter.cancel except [supervisor.Supervisor.finish]
+claim never uses Converter.kill except [supervisor.Supervisor.cancel]
 
 // No scan is made behind the back of the rates, the report or, until the run is over, the gate.
 claim never uses Scanner.scan except [supervisor.Supervisor.step, supervisor.Supervisor.finish]

@@ -50,7 +50,7 @@ pub fn run(folder: Path, take command: exec.Command, settings: Settings) -> Outc
 
   claim before Gate.new(_, marks) { marks == settings.marks }
   claim before Tally.new(high_mark, _) { high_mark == settings.marks.high }
-  claim before Converter.cancel(_, _, grace) { grace == settings.grace }
+  claim before Supervisor.cancel(_, _, grace) { grace == settings.grace }
   claim before Supervisor.supervise(supervisor, _) { supervisor.settings == settings }
 
   // No part is replaced by a new one, which would forget a pause or the files that were seen.
@@ -58,7 +58,7 @@ pub fn run(folder: Path, take command: exec.Command, settings: Settings) -> Outc
   claim Forecast.new.calls.size <= 1 and Tally.new.calls.size <= 1
 
   // The converter is canceled if that's how the run ends, and not otherwise.
-  claim before Gate.cancel(_, signal, _) { Supervisor.supervise returned :canceled(signal) }
+  claim before Gate.cancel(_, signal) { Supervisor.supervise returned :canceled(signal) }
   claim if succeeds {
     Supervisor.supervise returned result and (result is :ended(_) or Gate.cancel called)
   }
@@ -164,7 +164,7 @@ fn Supervisor.finish(edit self, outcome: Outcome) {
 
   @tally.note_state(Clock.monotonic(), is_stopped: false)
   if outcome is :canceled(signal) {
-    @gate.cancel(signal, @settings.grace)
+    @cancel(signal, @settings.grace)
     @tally.note_state(Clock.monotonic(), is_stopped: false)
     @log.add("canceled by SIG{signal.name.upper_ascii()}")
   }
@@ -175,6 +175,27 @@ fn Supervisor.finish(edit self, outcome: Outcome) {
   }
 
   @log.close(@tally.report())
+}
+
+// Passes `signal` on, and kills whatever is still running after `grace`.
+fn Supervisor.cancel(edit self, signal: unix.SignalKind, grace: Span) {
+  claim if succeeds and (old @gate).has_started() {
+    Converter.wait returned some(_) or Exec.signal(kind: :kill, group: true) called
+  }
+
+  @gate.cancel(signal)
+  if not @gate.has_started() { return }
+  deadline = Clock.monotonic() + grace
+  while Clock.monotonic() < deadline {
+    // The converter may still be writing. These scans are only for the report, which has its own
+    // warning if the folder can't be read.
+    _ = @measure() catch _ {}
+    wait = min(@settings.interval, deadline - Clock.monotonic())
+    (exit, _) = tasks.race(() => @gate.wait(), () => tasks.sleep(wait))
+    if exit is not none { return }
+  }
+
+  @gate.kill()
 }
 
 // Whether the latest scan was complete, and what it saw comes to less than the low mark.
