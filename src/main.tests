@@ -239,6 +239,21 @@ test "there's still a report, and the converter's exit code, if the last scan fa
   })
 }
 
+test "a converter that can't be signaled is killed, and there's still a report" {
+  with_tool(() => {
+    process = start_run(1h)
+    stage("a", 2000)
+    pass(1.25s)
+    Exec.signal.answer_next(:failed(:other))
+    is_canceled = each(false, true)
+    if is_canceled { process.signal(:term) } else if each(false, true) { remove_file("stage/a") }
+    expect process.wait_for_exit(1s) == 125 and Exec.signals.has(:kill)
+    expect process.stderr().contains("time lost: {if is_canceled { "0.75" } else { "1.00" }} s")
+    expect process.stderr().contains("largest overshoot: 1000 bytes")
+    expect last_line(process).contains("can't signal convert")
+  })
+}
+
 test "a cancel reaches a paused converter, and there's still a report" {
   with_tool(() => {
     signal: unix.SignalKind = each(:term, :int, :hup, :quit)
