@@ -65,6 +65,9 @@ pub fn run(folder: Path, take command: exec.Command, settings: Settings) -> Outc
 
   claim if succeeds { Supervisor.finish called }
 
+  // Once the converter has started there's a report, even if the wrapper fails.
+  claim after Converter.start returned _ { Logbook.close called }
+
   converter.check_exists(command)
   var supervisor = Supervisor {
     settings,
