@@ -47,7 +47,7 @@ claim before ProcessControl.signal(_, kind) { kind is :stop }
 // The gate only hears of a scan or a Ctrl-Z, and a cancel only comes at the end of the run.
 claim never uses Gate.steer except [supervisor.Supervisor.step, supervisor.Supervisor.suspend]
 claim never uses Converter.cancel except [supervisor.Supervisor.finish]
-claim never uses Converter.kill except [supervisor.Supervisor.cancel]
+claim never uses Converter.kill except [supervisor.Supervisor.finish]
 
 // No scan is made behind the back of the rates, the report or, until the run is over, the gate.
 claim never uses Scanner.scan except [supervisor.Supervisor.step, supervisor.Supervisor.finish]

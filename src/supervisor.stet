@@ -85,11 +85,16 @@ pub fn run(folder: Path, take command: exec.Command, settings: Settings) -> Outc
     outcome = supervisor.supervise(signals)
     supervisor.finish(outcome)
     outcome
-  })
+  }) catch e {
+    if supervisor.gate.has_started() { supervisor.finish(none) }
+    fail e
+  }
 }
 
 fn Supervisor.supervise(edit self, signals: sockets.SignalQueue) -> Outcome {
   proved require @gate.has_child_if_due()
+
+  claim if Converter.start returned _ { @gate.has_started() }
 
   // The run goes on until the converter has ended, or a signal asks for a cancel.
   claim if succeeds and result is :ended(status) { Converter.wait returned some(status) }
@@ -159,14 +164,18 @@ fn Supervisor.suspend(edit self, signals: sockets.SignalQueue) -> Request? {
   }
 }
 
-fn Supervisor.finish(edit self, outcome: Outcome) {
+// `outcome` is none if the wrapper itself has failed.
+fn Supervisor.finish(edit self, outcome: Outcome?) {
   // There's always a report, and it comes after one last scan.
-  claim if succeeds { Logbook.close called }
+  claim if succeeds or outcome is none { Logbook.close called }
   claim before Tally.report(_) { Supervisor.measure called }
   claim before Logbook.close(_, lines) { last Tally.report returned report and lines == report }
 
   @tally.note_state(Clock.monotonic(), is_stopped: false)
-  if outcome is :canceled(signal) {
+  if outcome is none {
+    // The report may have to wait for its reader, so this isn't left until the wrapper exits.
+    @gate.kill()
+  } else if outcome is some(:canceled(signal)) {
     @cancel(signal, @settings.grace)
     @tally.note_state(Clock.monotonic(), is_stopped: false)
     @log.add("canceled by SIG{signal.name.upper_ascii()}")
@@ -214,12 +223,14 @@ fn Supervisor.step(edit self, signals: sockets.SignalQueue) -> Request? {
   proved require @gate.has_child_if_due()
   spec marks = old @gate.marks
 
+  // A cancel is passed on, and only cuts a step short if there's no converter to steer.
   claim if succeeds and is_canceled() { result is some(:cancel(_)) }
   claim if (old @gate).has_started() { requests.next never called }
+
+  // A converter that has started is never lost track of.
   claim if succeeds { @gate.has_child_if_due() }
-  claim if succeeds and ((old @gate).has_started() or Converter.start called) {
-    @gate.has_started()
-  }
+  claim if (old @gate).has_started() or Converter.start returned _ { @gate.has_started() }
+  claim if succeeds and Converter.start called { @gate.has_started() }
 
   // The gate is told of every scan, and of nothing else.
   claim if succeeds and not is_canceled() {
