@@ -12,7 +12,11 @@ pub type Gate {
   child: Converter? = none,
 }
 
-pub fn Gate.new(take command: exec.Command, marks: Marks) -> Gate { Gate { command, marks } }
+pub fn Gate.new(take command: exec.Command, marks: Marks) -> Gate {
+  claim result.marks == marks and result.state is :starting and not result.has_started()
+
+  Gate { command, marks }
+}
 
 pub fn Gate.has_started(self) -> Bool { @child is not none }
 
@@ -38,6 +42,9 @@ pub fn Gate.steer(edit self, reading: Reading?, announce: fn(State)) {
   claim if succeeds and @state is :running and old @state is not :running {
     Converter.resume called or Converter.start called
   }
+
+  // A resume never starts it over.
+  claim Converter.start.calls.size <= if (old self).has_started() { 0 } else { 1 }
 
   previous = @state
   @state = policy.next_state(previous, reading, @marks)

@@ -11,6 +11,7 @@ import ./policy { Marks }
 import ./scanner { Scanner }
 import ./sizes { Mark }
 import ./supervisor { Settings }
+import ./tally { Tally }
 
 // The wrapper never creates, changes, moves or removes a file. Starting a program only could by
 // sending its output to one.
@@ -52,6 +53,7 @@ claim never uses Converter.kill except [supervisor.Supervisor.finish]
 // No scan is made behind the back of the rates, the report or, until the run is over, the gate.
 claim never uses Scanner.scan except [supervisor.Supervisor.step, supervisor.Supervisor.finish]
 claim never uses Ledger.record except [supervisor.Supervisor.measure]
+claim never uses Tally.note_backlog except [supervisor.Supervisor.measure]
 
 // Each part is set up as the command line says.
 claim before supervisor.run(folder, _, settings) {

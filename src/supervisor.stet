@@ -63,6 +63,7 @@ pub fn run(folder: Path, take command: exec.Command, settings: Settings) -> Outc
     Supervisor.supervise returned result and (result is :ended(_) or Gate.cancel called)
   }
 
+  claim before Converter.kill(_) { Gate.cancel called or Supervisor.supervise failed _ }
   claim if succeeds { Supervisor.finish called }
 
   // Once the converter has started there's a report, even if the wrapper fails.
@@ -328,7 +329,8 @@ fn Supervisor.measure(edit self) -> Reading {
 
   claim if succeeds { last Clock.monotonic returned clock and @scanned_at == clock }
 
-  // No scan's overshoot is missed.
+  // No scan's overshoot is missed, and nothing else passes for one.
+  claim Tally.note_backlog.calls.size <= 1
   claim if succeeds { Tally.note_backlog(backlog: result.backlog) called }
 
   scan = @scanner.scan(@ledger.files)

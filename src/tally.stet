@@ -17,6 +17,8 @@ pub type Tally {
   claim every method { @high_mark == old @high_mark and @peak >= old @peak }
 
 pub fn Tally.new(high_mark: ByteCount, now: MonotonicTime) -> Tally {
+  claim result.high_mark == high_mark and result.peak == 0 and result.time_lost == 0s
+
   Tally { high_mark, started: now, updated: now }
 }
 
