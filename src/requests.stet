@@ -18,8 +18,6 @@ pub fn next(signals: sockets.SignalQueue, wait: Duration) -> Request? {
 
   var signal = try signals.next(wait), request = Request.suspend
   loop {
-    invariant sockets.SignalQueue.next returned some(signal)
-
     match signal {
       :tstp => {}
       :cont => request = :carry_on
