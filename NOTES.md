@@ -1,31 +1,28 @@
 # Notes
 
 ## Open questions
-- **What if the converter's own unfinished files are over the low mark?** The carrier won't take
-  them and the converter can't finish them. The spec says that it stays paused, so it does, and a
-  warning says that nothing is draining. Set the low mark above the most that's ever unfinished.
-- **Is a move across the folder's edge a rename?** It's taken not to be, since it changes the
-  backlog. A file that's moved in is production, and one that's moved out is drainage.
-- **Should a file that leaves during a scan count in that scan?** It does if the scan saw it, so the
-  backlog can read high by all that the carrier takes meanwhile. That can pause early, and report
-  an overshoot that never was. Leaving such files out means keeping every file's name, and any slip
-  there would count a rename as drainage.
-- **May a scan open staged files?** It opens each changed one, and reads nothing, to get its birth
-  time. That breaks another program's write lease, and the SIGIO kills a holder that doesn't handle
-  it. Without birth times, a new file in a reused inode would pass for a rename on every disk.
+- **Is a pattern with an unclosed `[` one that can't be parsed?** It's taken to be, and is refused,
+  though a shell would match the `[` itself. A typo would otherwise match nothing, and the run could
+  hang without a word. Write `\[` for that character.
+- **Which piece has a file whose names are in several?** It counts once, so it's in just one of
+  them, the last that the scan came to. A piece that's left with no files isn't one. This only
+  affects what the pieces lack of `--piece-size`.
 
 ## Rules that must always hold
-1. A renamed file is never counted as new production or as drainage.
-2. Once paused for backlog, the converter stays paused until usage is below the low mark or the run
-   is canceled.
+1. A renamed file is never counted as new production or as drainage, even if that finishes a piece.
+2. Once paused for backlog, the converter stays paused until usage, with the unfinished bytes, is
+   below the low mark or the run is canceled. Giving up is a cancel.
 3. The wrapper never deletes or alters staged files.
 4. The converter is paused as soon as the projected backlog would pass the high mark, and the
    projection leaves room for writes still to come.
 5. The converter is resumed once usage is below the low mark, and is never left behind, paused or
    running, when the wrapper ends.
 6. The report gives the time that the converter lost and the largest overshoot that any scan saw.
+7. The wrapper never gives up on a pause that the carrier could end by taking finished files,
+   however slow it is.
 
 ## Other rules
+- A file that's moved into the folder is production, and one that's moved out is drainage.
 - A file counts by its length, and not by the blocks that it takes up. One with several hard links
   counts once. Links below the folder aren't followed, but other disks mounted there are counted.
 - A file that shrinks, or is replaced by a rename, is drainage. A file that comes and goes between
@@ -52,6 +49,14 @@
 - A process that has become another user's, as under sudo, can't be paused, and is passed over.
 - The converter shares the wrapper's streams, but gets no input if that would be a terminal.
 - After a minute's pause with nothing drained there's one warning, and another for each new stall.
+- A file that a scan sees under any name outside every piece is finished in that scan, even if it's
+  renamed into a piece meanwhile. A finished file adds nothing to a piece that it's linked into.
+- `--piece-size` is at least one byte, as the marks are. An empty file is a piece, and lacks it all.
+- What arrives while the converter waits to start is a leftover too. A file that a scan has seen to
+  grow since the start, or to come back into the folder, is never a leftover again.
+- The wait to give up runs from the end of the first scan that finds the run stuck, and the wrapper
+  only gives up right after such a scan. A cancel, a Ctrl-Z or the converter's end during that scan
+  comes first. A Ctrl-Z that SIGCONT has overtaken doesn't start the wait over.
 - The wrapper doesn't wait for the reader of its log until the converter has ended. Up to 1 MiB of
   lines are kept meanwhile, and any more are dropped and counted. The report waits for the reader,
   but is lost if it's still unread 5 s after a signal to cancel.
