@@ -17,7 +17,12 @@ pub data Sighting {
 }
 
 // A scan is complete if no file can have slipped past it by being renamed.
-pub data Scan { files: Map<Inode, Sighting>, is_complete: Bool }
+pub data Scan {
+  files: Map<Inode, Sighting>,
+  is_complete: Bool,
+  // The piece that each unfinished file is in, which is the file itself or a folder above it.
+  piece_of: Map<Inode, Inode> = Map(),
+}
 
 pub spec fn Scan.total_size(self) -> Int { @files.values().sum(file => file.size) }
 
@@ -29,7 +34,7 @@ pub type Ledger { pub readonly files: Map<Inode, Sighting>, pub readonly backlog
 
 pub fn Ledger.new() -> Ledger { Ledger { files: Map(), backlog: 0 } }
 
-fn is_same_file(earlier: Sighting, later: Sighting) -> Bool {
+pub fn is_same_file(earlier: Sighting, later: Sighting) -> Bool {
   claim result == not (earlier.created is some(a) and later.created is some(b) and a != b)
 
   earlier.created is none or later.created is none or earlier.created == later.created

@@ -9,7 +9,8 @@ import system
 import tasks
 import unix
 import ./arrivals { Arrivals, join }
-import ./ledger { Inode, Scan, Sighting }
+import ./ledger { Inode, Scan, Sighting, is_same_file }
+import ./patterns { Pattern }
 
 // A scan follows arrivals for this long, or for as long as its walks took if that's longer.
 const min_follow_time = 100ms
@@ -17,28 +18,33 @@ const min_follow_time = 100ms
 // The system's queue of changes is limited, so it's also read on the way through a large folder.
 const names_between_reads = 500
 
-pub type Scanner { top: Path, arrivals: Arrivals }
+pub type Scanner { top: Path, unfinished: List<Pattern>, arrivals: Arrivals }
 
-pub fn Scanner.open(top: Path) -> Scanner { Scanner { top, arrivals: Arrivals.open(top) } }
+pub fn Scanner.open(top: Path, unfinished: [Pattern] = []) -> Scanner {
+  Scanner { top, unfinished, arrivals: Arrivals.open(top) }
+}
 
 // `known` has what earlier scans saw, which saves opening the files that haven't changed.
 pub fn Scanner.scan(edit self, known: Map<Inode, Sighting>) -> Scan {
   top = io.Folder.open_to_read(@top)
-  var search = Search { top, known }
+  var search = Search { top, known, unfinished: @unfinished }
   is_complete = search.run(edit @arrivals) catch e {
     @arrivals.reset()
     fail e
   }
 
   @arrivals.reset()
-  Scan { files: take search.files, is_complete }
+  Scan { files: take search.files, is_complete, piece_of: take search.piece_of }
 }
 
 // One scan in progress. Its paths are relative to `top`, which is "".
 type Search {
   top: read io.Folder,
   known: read Map<Inode, Sighting>,
+  unfinished: [Pattern],
   files: Map<Inode, Sighting> = Map(),
+  piece_of: Map<Inode, Inode> = Map(),
+  piece_of_folder: Map<Text, Inode> = Map(),  // by path, for each folder that is or is in a piece
 }
 
 // Returns whether the scan is complete.
@@ -63,7 +69,7 @@ fn Search.follow_arrivals(edit self, edit watched: Arrivals, deadline: Monotonic
     if Clock.monotonic() >= deadline { return false }
 
     for path in paths {
-      kind = @examine(@top, path) catch e {
+      kind = @examine(@top, "", path) catch e {
         if has_vanished(e.reason) { none } else { fail e }
       }
 
@@ -97,7 +103,7 @@ fn Search.visit(edit self, folder: io.Folder, path: Str, edit watched: Arrivals)
   var subfolders = List<Text>()
   for index, name in list_names(folder, edit watched) {
     if index % names_between_reads == 0 { watched.make_room() }
-    if @examine(folder, name) == :folder { subfolders.push(join(path, name)) }
+    if @examine(folder, path, name) == :folder { subfolders.push(join(path, name)) }
   }
 
   subfolders
@@ -120,12 +126,15 @@ fn list_names(folder: io.Folder, edit watched: Arrivals) -> List<Text> {
   }
 }
 
-// Records the entry if it's a regular file. Returns its kind, or none if it has vanished.
-fn Search.examine(edit self, folder: io.Folder, name: Str) -> system.FileKind? {
+// Records the entry if it's a regular file. Returns its kind, or none if it has vanished. `path` is
+// the folder's.
+fn Search.examine(edit self, folder: io.Folder, path: Str, name: Str) -> system.FileKind? {
   metadata = try file_details.metadata_in(folder, name)
+  inode = Inode { device: metadata.device, number: metadata.inode }
+  piece = if @unfinished.is_empty() { none } else { @piece_at(join(path, name), inode) }
+  if metadata.kind is :folder and piece is some(id) { @piece_of_folder[join(path, name)] = id }
   if metadata.kind is not :file { return metadata.kind }
 
-  inode = Inode { device: metadata.device, number: metadata.inode }
   earlier = @files.get(inode) else @known.get(inode)
   created = if earlier is some(file) and file.changed == metadata.changed {
     file.created
@@ -133,8 +142,31 @@ fn Search.examine(edit self, folder: io.Folder, name: Str) -> system.FileKind? {
     birth_time(folder, name, metadata)
   }
 
-  @files[inode] = Sighting { size: metadata.size, created, changed: metadata.changed }
+  sighting = Sighting { size: metadata.size, created, changed: metadata.changed }
+  if piece is some(id) and not @is_finished(inode, sighting) {
+    @piece_of[inode] = id
+  } else if not @piece_of.is_empty() {
+    _ = @piece_of.swap_remove(inode)
+  }
+
+  @files[inode] = sighting
   :file
+}
+
+// Returns the outermost match on the way to an entry. Its folder has always been examined first.
+fn Search.piece_at(self, path: Str, inode: Inode) -> Inode? {
+  (parent, name) = match path.cut_last('/') {
+    (before, some(after)) => (before, after)
+    (_, none) => ("", path)
+  }
+
+  if @piece_of_folder.get(parent) is some(outer) { return outer }
+  if @unfinished.any(pattern => pattern.matches(name)) { inode } else { none }
+}
+
+// Whether this scan has already seen this very file under a name that's outside every piece.
+fn Search.is_finished(self, inode: Inode, file: Sighting) -> Bool {
+  @files.get(inode) is some(seen) and is_same_file(seen, file) and not @piece_of.has(inode)
 }
 
 // The system only tells this of an open file. One that can't be opened still counts, by its inode.

@@ -330,3 +330,83 @@ test "a scan that passes for complete has every file, whenever its path led nowh
     if found.is_complete { expect found.sizes() == [1, 2, 3] }
   }
 }
+
+fn scan_for_pieces() -> Scan {
+  sim.set_max_delay(0ms)
+  unfinished = ["*.part", "obs?.tmp"].filter_map(source => Pattern.read(source))
+  var scanner = Scanner.open("stage", unfinished)
+  scanner.scan(Map())
+}
+
+// The size of each piece.
+fn Scan.piece_sizes(self) -> List<Int> {
+  var sizes = Map<Inode, Int>()
+  for inode, piece in @piece_of {
+    sizes.get_or_insert(piece, 0) += (@files.get(inode) else panic("it wasn't seen")).size
+  }
+
+  sizes.values().sorted()
+}
+
+test "a piece is the outermost match, with all the files below it" {
+  stage("a.part", 1)
+  stage("night/obs1.tmp/table/f0", 2)
+  stage("night/obs1.tmp/f1.part", 4)
+  stage("night/obs1.tmp/obs2.tmp/f2", 8)
+  stage("obs1.tmp/f0", 16)
+  stage("night/done.fits", 32)
+  stage("night/empty.part", 0)
+  io.make_folders("stage/obs3.tmp/table")
+  file_details.make_symlink("night", "stage/link.part")
+  expect scan_for_pieces().piece_sizes() == [0, 1, 14, 16]
+  expect scan_stage().piece_of.is_empty()
+}
+
+test "a file with several names counts once, and is finished if any is outside every piece" {
+  io.make_folders("stage/obs1.tmp")
+  stage("m.part", 5)
+  file_details.make_hard_link("stage/m.part", each("stage/n.part", "stage/obs1.tmp/n"))
+  expect scan_for_pieces().piece_sizes() == [5]
+  file_details.make_hard_link("stage/m.part", each("stage/a.fits", "stage/z.fits"))
+  expect scan_for_pieces().piece_sizes() == []
+}
+
+test "a piece that's renamed at any point in a scan is finished, or is still one piece" {
+  stage("obs1.tmp/a", 1)
+  stage("obs1.tmp/deep/b", 2)
+  stage("c.part", 4)
+  (from, to, sizes): (Text, Text, List<Int>) = each(
+    ("c.part", "c.fits", [3]),
+    ("c.part", "a.part", [3, 4]),
+    ("c.part", "obs1.tmp/deep/c", [7]),
+    ("obs1.tmp", "obs1.ms", [4]),
+    ("obs1.tmp", "obs2.tmp", [3, 4]),
+    ("obs1.tmp/deep", "deep", [1, 4]),
+  )
+
+  with FileInfo = Meddler { steps: List.filled(each(0..10), Meddling.wait) + [:rename(from, to)] } {
+    found = scan_for_pieces()
+    expect found.is_complete and found.piece_sizes() == sizes
+  }
+}
+
+test "a new piece isn't finished by having the inode of a file that left during the scan" {
+  stage("a.fits", 1)
+  stage("b.part", 2)
+  gone = file_details.metadata_of(io.open("stage/a.fits"))
+  reused = unix.Metadata { ..gone, size: 2, changed: system.FileTime.from_seconds(5) }
+  folder = io.Folder.open_to_read("stage")
+  var search = Search {
+    top: folder,
+    known: Map(),
+    unfinished: [Pattern.read("*.part") else panic("refused")],
+  }
+
+  FileInfo.id_of.answer_next(:ok(FileIdentity { mount: 1, created: 77 }))
+  _ = search.examine(search.top, "", "a.fits")
+  FileInfo.stat.answer_next(:ok(reused))
+  for _ in 0..2 { FileInfo.stat_of.answer_next(:ok(reused)) }  // Opening the file takes one.
+  FileInfo.id_of.answer_next(:ok(FileIdentity { mount: 1, created: 78 }))
+  _ = search.examine(search.top, "", "b.part")
+  expect search.files.size == 1 and search.piece_of.size == 1
+}

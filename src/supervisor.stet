@@ -43,7 +43,7 @@ type Supervisor {
 
 pub fn run(folder: Path, take command: exec.Command, settings: Settings) -> Outcome {
   // Each part gets its settings.
-  claim before Scanner.open(top) { top == folder }
+  claim before Scanner.open(top, _) { top == folder }
   claim before Forecast.new(window, lookahead) {
     window == settings.window and lookahead == settings.lookahead
   }
