@@ -7,6 +7,8 @@ import io
 import ./converter { CannotSignal, CannotStart, Converter }
 import ./gate { Gate }
 import ./ledger { Ledger }
+import ./patterns { Pattern }
+import ./pieces { Pieces }
 import ./policy { Marks }
 import ./scanner { Scanner }
 import ./sizes { Mark }
@@ -53,7 +55,9 @@ claim never uses Converter.kill except [supervisor.Supervisor.finish]
 // No scan is made behind the back of the rates, the report or, until the run is over, the gate.
 claim never uses Scanner.scan except [supervisor.Supervisor.step, supervisor.Supervisor.finish]
 claim never uses Ledger.record except [supervisor.Supervisor.measure]
+claim never uses Pieces.record except [supervisor.Supervisor.measure]
 claim never uses Tally.note_backlog except [supervisor.Supervisor.measure]
+claim never uses Tally.note_unfinished except [supervisor.Supervisor.measure]
 
 // Each part is set up as the command line says.
 claim before supervisor.run(folder, _, settings) {
@@ -66,6 +70,7 @@ claim before supervisor.run(folder, _, settings) {
       and settings.lookahead == options.lookahead
       and settings.grace == options.grace
       and settings.is_verbose == options.verbose
+      and settings.unfinished == options.unfinished
   }
 }
 
@@ -78,6 +83,7 @@ data Options {
   lookahead: Allowance = 2s,  // how far to project the rates, beyond the next scan
   window: Period = 30s,       // how far back the rates are measured
   grace: Allowance = 10s,     // how long a canceled converter has to exit
+  unfinished: List<Pattern>,  // the names of unfinished files and folders, such as '*.part'
   verbose: Bool,              // log every scan
   program: cli.Setting,       // the converter
   arguments: cli.Rest,        // its arguments
@@ -91,6 +97,7 @@ Options is cli.Cli {
   lookahead as "--lookahead TIME"
   window as "--window TIME"
   grace as "--grace TIME"
+  unfinished as "--unfinished PATTERN"
   verbose as "-v --verbose"
   program as "PROGRAM"
   arguments as "ARGUMENT"
@@ -118,6 +125,7 @@ fn main() -> u8 {
     lookahead: options.lookahead,
     grace: options.grace,
     is_verbose: options.verbose,
+    unfinished: options.unfinished,
   }
 
   program = options.program.text()

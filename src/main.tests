@@ -447,6 +447,75 @@ test "a mistake on the command line" {
   })
 }
 
+const parts = "--unfinished *.part"
+
+test "unfinished bytes are in the log and the report, and finishing a piece adds no flow" {
+  with_tool(() => {
+    stage("a.part", 10)
+    stage("night/obs1.tmp/table/f0", 20)
+    stage("b.fits", 40)
+    process = start_run(2.75s, "--verbose {parts} --unfinished obs?.tmp")
+    rename("stage/a.part", "stage/a.fits")
+    pass(1s)
+    rename("stage/night/obs1.tmp", "stage/night/obs1.ms")
+    expect process.wait_for_exit(2s) == 0
+    line = "backpause: running: backlog 70 B, projected 70 B, filling 0 B/s, draining 0 B/s"
+    expect process.stderr() == """
+      {line}, unfinished 30 B
+      {line}, unfinished 20 B
+      {line}, unfinished 0 B
+      backpause: time lost: 0.00 s of 2.75 s, in 0 pauses
+      backpause: largest overshoot: 0 bytes (0 B)
+      backpause: peak backlog: 70 bytes (70 B)
+      backpause: final backlog: 70 bytes (70 B)
+      backpause: produced: 0 bytes (0 B)
+      backpause: drained: 0 bytes (0 B)
+      backpause: peak unfinished: 30 bytes (30 B)
+
+      """
+  })
+}
+
+test "an unfinished file that an incomplete scan misses stays as it was last seen" {
+  with_tool(() => {
+    stage("missed.part", 10)
+    stage("seen.part", 20)
+    process = start_run(1h, "--verbose {parts}")
+    remove_file("stage/missed.part")
+    rename("stage/seen.part", "stage/seen.fits")
+    lose_changes()
+    pass(1s)
+    expect last_line(process).ends_with(", unfinished 10 B")
+    pass(1s)
+    expect last_line(process).ends_with(", unfinished 0 B")
+  })
+}
+
+test "the peak of unfinished bytes may be none at all, or come with the last write" {
+  with_tool(() => {
+    process = start_run(750ms, parts)
+    size = each(0, 7)
+    stage(if size == 0 { "a.fits" } else { "a.part" }, 7)
+    expect process.wait_for_exit(1s) == 0
+    expect last_line(process) == "backpause: peak unfinished: {size} bytes ({size} B)"
+  })
+}
+
+test "a mistake in the options for unfinished files" {
+  with_tool(() => {
+    Exec.register("convert", Script {})
+    (mistake, named) = each(
+      ("--unfinished=", "--unfinished"),
+      ("--unfinished a/*.part", "--unfinished"),
+      ("{parts} --unfinished *.[ab", "--unfinished"),
+    )
+
+    outcome = run_command("{marks} {mistake} convert")
+    expect outcome.exit_code == 125 and outcome.stderr.lines()[0].contains(named)
+    expect Exec.calls.is_empty()
+  })
+}
+
 // The rest compares the whole program with a plain model, which is written from README.md.
 
 type Name = Int where 0 <= it < 4

@@ -3,8 +3,12 @@ import ./ledger { ByteCount }
 
 pub data Marks { low: ByteCount, high: ByteCount } where 0 < low < high
 
-pub data Reading { backlog: ByteCount, projected: ByteCount, is_complete: Bool }
-  where backlog <= projected
+pub data Reading {
+  backlog: ByteCount,
+  projected: ByteCount,
+  is_complete: Bool,
+  unfinished: ByteCount? = none,  // part of the backlog, or none if there are no patterns for it
+} where backlog <= projected
 
 pub type State =
   | starting  // waiting for a complete scan, so that no file from before counts as production

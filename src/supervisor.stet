@@ -6,8 +6,10 @@ import unix
 import ./converter { Converter, Exit }
 import ./forecast { Forecast, Span }
 import ./gate { Gate }
-import ./ledger { Ledger }
+import ./ledger { ByteCount, Ledger }
 import ./logbook { Logbook }
+import ./patterns { Pattern }
+import ./pieces { Pieces }
 import ./policy { Marks, Reading, State }
 import ./requests { Request }
 import ./scanner { Scanner }
@@ -21,6 +23,7 @@ pub data Settings {
   lookahead: Span,
   grace: Span,
   is_verbose: Bool,
+  unfinished: List<Pattern>,
 }
 
 pub type Outcome = ended(Exit) | canceled(unix.SignalKind)
@@ -32,6 +35,7 @@ type Supervisor {
   settings: Settings,
   scanner: Scanner,
   ledger: Ledger,
+  pieces: Pieces,
   forecast: Forecast,
   gate: Gate,
   tally: Tally,
@@ -43,7 +47,7 @@ type Supervisor {
 
 pub fn run(folder: Path, take command: exec.Command, settings: Settings) -> Outcome {
   // Each part gets its settings.
-  claim before Scanner.open(top, _) { top == folder }
+  claim before Scanner.open(top, unfinished) { top == folder and unfinished == settings.unfinished }
   claim before Forecast.new(window, lookahead) {
     window == settings.window and lookahead == settings.lookahead
   }
@@ -55,7 +59,7 @@ pub fn run(folder: Path, take command: exec.Command, settings: Settings) -> Outc
 
   // No part is replaced by a new one, which would forget a pause or the files that were seen.
   claim Gate.new.calls.size <= 1 and Ledger.new.calls.size <= 1
-  claim Forecast.new.calls.size <= 1 and Tally.new.calls.size <= 1
+  claim Forecast.new.calls.size <= 1 and Tally.new.calls.size <= 1 and Pieces.new.calls.size <= 1
 
   // The converter is canceled if that's how the run ends, and not otherwise.
   claim before Gate.cancel(_, signal) { Supervisor.supervise returned :canceled(signal) }
@@ -72,8 +76,9 @@ pub fn run(folder: Path, take command: exec.Command, settings: Settings) -> Outc
   converter.check_exists(command)
   var supervisor = Supervisor {
     settings,
-    scanner: Scanner.open(folder),
+    scanner: Scanner.open(folder, settings.unfinished),
     ledger: Ledger.new(),
+    pieces: Pieces.new(),
     forecast: Forecast.new(settings.window, settings.lookahead),
     gate: Gate.new(command, settings.marks),
     tally: Tally.new(settings.marks.high, Clock.monotonic()),
@@ -333,7 +338,19 @@ fn Supervisor.measure(edit self) -> Reading {
   claim Tally.note_backlog.calls.size <= 1
   claim if succeeds { Tally.note_backlog(backlog: result.backlog) called }
 
+  // The unfinished bytes are those that a complete scan saw, and the report hears of them.
+  claim if succeeds {
+    (result.unfinished is none) == (old @settings).unfinished.is_empty()
+  }
+
+  claim if succeeds and result.unfinished is some(bytes) {
+    Tally.note_unfinished(_, bytes) called
+      and last Scanner.scan returned scan
+      and (if scan.is_complete { bytes == pieces.bytes_in(scan.piece_of, scan.files) })
+  }
+
   scan = @scanner.scan(@ledger.files)
+  @pieces.record(scan)
   flow = @ledger.record(scan)
   now = Clock.monotonic()
   elapsed = now - replace(edit @scanned_at, now)
@@ -348,13 +365,31 @@ fn Supervisor.measure(edit self) -> Reading {
 
   backlog = @ledger.backlog
   @tally.note_backlog(backlog)
-  Reading { backlog, projected: @forecast.project(backlog), is_complete: scan.is_complete }
+  unfinished = @unfinished_bytes()
+  if unfinished is some(bytes) { @tally.note_unfinished(bytes) }
+  Reading {
+    backlog,
+    projected: @forecast.project(backlog),
+    is_complete: scan.is_complete,
+    unfinished,
+  }
+}
+
+fn Supervisor.unfinished_bytes(self) -> ByteCount? {
+  if @settings.unfinished.is_empty() { none } else { @pieces.unfinished_bytes(@ledger.files) }
 }
 
 fn describe(reading: Reading, rates: Forecast) -> Text {
   caveat = if reading.is_complete { "" } else { " (scan incomplete)" }
+  unfinished = if reading.unfinished is some(bytes) {
+    ", unfinished {sizes.show(bytes)}"
+  } else {
+    ""
+  }
+
   "backlog {sizes.show(reading.backlog)}{caveat}, projected {sizes.show(reading.projected)}, "
     + "filling {sizes.show(rates.fill_rate())}/s, draining {sizes.show(rates.drain_rate())}/s"
+    + unfinished
 }
 
 fn state_line(state: State, details: Str) -> Text { "{state.name}: {details}" }

@@ -11,6 +11,7 @@ pub type Tally {
   pauses: Size = 0,
   backlog: ByteCount = 0,
   peak: ByteCount = 0,
+  peak_unfinished: ByteCount? = none,
   total: Flow = Flow {},
 }
   // An overshoot is never forgotten.
@@ -40,6 +41,12 @@ pub fn Tally.note_backlog(edit self, backlog: ByteCount) {
   @peak = max(@peak, backlog)
 }
 
+pub fn Tally.note_unfinished(edit self, bytes: ByteCount) {
+  claim @peak_unfinished == max(old @peak_unfinished else 0, bytes)
+
+  @peak_unfinished = max(@peak_unfinished else 0, bytes)
+}
+
 pub fn Tally.note_flow(edit self, flow: Flow) {
   claim @total.produced == old @total.produced + flow.produced
   claim @total.drained == old @total.drained + flow.drained
@@ -52,7 +59,7 @@ fn Tally.overshoot(self) -> ByteCount { max(@peak - @high_mark, 0) }
 
 // Covers the run up to the last `note_state`.
 pub fn Tally.report(self) -> List<Text> {
-  [
+  var lines: List<Text> = [
     "time lost: {seconds(@time_lost)} of {seconds(@updated - @started)}, in "
       + @pauses.with_noun("pause", "pauses"),
     "largest overshoot: {exact(@overshoot())}",
@@ -61,6 +68,9 @@ pub fn Tally.report(self) -> List<Text> {
     "produced: {exact(@total.produced)}",
     "drained: {exact(@total.drained)}",
   ]
+
+  if @peak_unfinished is some(bytes) { lines.push("peak unfinished: {exact(bytes)}") }
+  lines
 }
 
 fn seconds(time: Duration) -> Text { "{time.float_seconds().to_fixed(2)} s" }
