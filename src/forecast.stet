@@ -122,18 +122,26 @@ pub fn Forecast.record(edit self, time: Span, flow: Flow, is_running: Bool) {
 pub fn Forecast.fill_rate(self) -> ByteCount { @filling.bytes_per_second() }
 pub fn Forecast.drain_rate(self) -> ByteCount { @draining.bytes_per_second() }
 
-// Returns what the backlog could reach if the converter isn't paused now.
-pub fn Forecast.project(self, backlog: ByteCount) -> ByteCount {
-  // There's room for the converter to repeat any recent step, and for the writes that outlast a
-  // pause, even if the carrier stops dead.
-  claim result >= backlog + @late_bytes
-  claim every sample in @filling.samples { result >= backlog + sample.bytes + @late_bytes }
+// Returns what the backlog could reach if the converter isn't paused now. `lacking` is how much the
+// unfinished pieces still have to grow.
+pub fn Forecast.project(
+  self,
+  backlog: ByteCount,
+  lacking: ByteCount = 0,
+  looks_ahead: Bool = true,
+) -> ByteCount {
+  // There's room for the converter to finish its pieces and repeat any recent step, and for the
+  // writes that outlast a pause, even if the carrier stops dead.
+  claim result >= backlog + lacking + @late_bytes
+  claim every sample in @filling.samples {
+    result >= backlog + lacking + sample.bytes + @late_bytes
+  }
 
   // On top of that comes the folder's growth over the lookahead, and nothing else.
   spec growth_rate = max(@filling.bytes_per_second() - @draining.bytes_per_second(), 0)
-  claim result
-    == backlog + @filling.largest() + @late_bytes + growth_rate * @lookahead.micros() / 1_000_000
+  spec growth = if looks_ahead { growth_rate * @lookahead.micros() / 1_000_000 } else { 0 }
+  claim result == backlog + lacking + @filling.largest() + @late_bytes + growth
 
-  net_rate = max(@fill_rate() - @drain_rate(), 0)
-  backlog + @filling.largest() + @late_bytes + net_rate * @lookahead.micros() / 1_000_000
+  net_rate = if looks_ahead { max(@fill_rate() - @drain_rate(), 0) } else { 0 }
+  backlog + lacking + @filling.largest() + @late_bytes + net_rate * @lookahead.micros() / 1_000_000
 }

@@ -41,7 +41,7 @@ pub fn is_same_file(earlier: Sighting, later: Sighting) -> Bool {
 }
 
 // Whether `files` has this very file, with at least as many bytes.
-spec fn covers(files: Map<Inode, Sighting>, inode: Inode, file: Sighting) -> Bool {
+pub spec fn covers(files: Map<Inode, Sighting>, inode: Inode, file: Sighting) -> Bool {
   files.get(inode) is some(other) and is_same_file(file, other) and other.size >= file.size
 }
 

@@ -56,6 +56,7 @@ claim never uses Converter.kill except [supervisor.Supervisor.finish]
 claim never uses Scanner.scan except [supervisor.Supervisor.step, supervisor.Supervisor.finish]
 claim never uses Ledger.record except [supervisor.Supervisor.measure]
 claim never uses Pieces.record except [supervisor.Supervisor.measure]
+claim never uses Pieces.note_growth except [supervisor.Supervisor.measure]
 claim never uses Tally.note_backlog except [supervisor.Supervisor.measure]
 claim never uses Tally.note_unfinished except [supervisor.Supervisor.measure]
 
@@ -71,6 +72,7 @@ claim before supervisor.run(folder, _, settings) {
       and settings.grace == options.grace
       and settings.is_verbose == options.verbose
       and settings.unfinished == options.unfinished
+      and settings.piece_size == options.piece_size?.bytes
   }
 }
 
@@ -84,10 +86,14 @@ data Options {
   window: Period = 30s,       // how far back the rates are measured
   grace: Allowance = 10s,     // how long a canceled converter has to exit
   unfinished: List<Pattern>,  // the names of unfinished files and folders, such as '*.part'
+  piece_size: Mark?,          // how large an unfinished file or folder gets
   verbose: Bool,              // log every scan
   program: cli.Setting,       // the converter
   arguments: cli.Rest,        // its arguments
-} where low.bytes < high.bytes, "--low has to be below --high"
+}
+  where low.bytes < high.bytes, "--low has to be below --high",
+    piece_size is none or not unfinished.is_empty(), "--piece-size needs --unfinished",
+    (piece_size?.bytes else 0) <= high.bytes, "--piece-size can't be over --high"
 
 Options is cli.Cli {
   folder as "--folder FOLDER"
@@ -98,6 +104,7 @@ Options is cli.Cli {
   window as "--window TIME"
   grace as "--grace TIME"
   unfinished as "--unfinished PATTERN"
+  piece_size as "--piece-size SIZE"
   verbose as "-v --verbose"
   program as "PROGRAM"
   arguments as "ARGUMENT"
@@ -126,6 +133,7 @@ fn main() -> u8 {
     grace: options.grace,
     is_verbose: options.verbose,
     unfinished: options.unfinished,
+    piece_size: options.piece_size?.bytes,
   }
 
   program = options.program.text()

@@ -501,6 +501,80 @@ test "the peak of unfinished bytes may be none at all, or come with the last wri
   })
 }
 
+test "the projection adds what each piece lacks, so a pause comes while it's small" {
+  with_tool(() => {
+    process = start_run(1h, "--lookahead 0s {parts} --piece-size 1000")
+    stage("a.part", 10)
+    pass(1s)
+    expect last_line(process).contains("paused: backlog 10 B, projected 1010 B,") and is_stopped()
+  })
+}
+
+test "a folder lacks the piece size once, an empty file all of it, and a large file nothing" {
+  with_tool(() => {
+    process = start_run(1h, "--verbose --lookahead 0s {parts} --piece-size 100")
+    for (name, size) in [
+      ("set.part/a", 10),
+      ("set.part/deep/b.part", 20),
+      ("c.part", 0),
+      ("d.part", 150),
+    ] {
+      stage(name, size)
+    }
+
+    pass(1s)
+    expect last_line(process).contains("backlog 180 B, projected {180 + 70 + 100 + 180} B,")
+  })
+}
+
+test "a leftover adds nothing under any name, until it grows or gets a new file" {
+  with_tool(() => {
+    stage("old.part/a", 10)
+    stage("done.fits", 20)
+    process = start_run(1h, "--verbose --lookahead 0s --window 1s {parts} --piece-size 100")
+    rename("stage/old.part", "stage/older.part")
+    rename("stage/done.fits", "stage/redo.part")
+    stage("older.part/a", 5)
+    pass(1s)
+    expect last_line(process).contains("backlog 25 B, projected 25 B,")
+
+    // It's still smaller than it was at the start, and has left the window by the second scan.
+    (name, size, backlog) = each(("older.part/a", 6, 26), ("older.part/b", 0, 25))
+    stage(name, size)
+    pass(2s)
+    expect last_line(process).contains("backlog {backlog} B, projected 120 B,")
+  })
+}
+
+test "a piece that comes while the converter waits to start is a leftover" {
+  with_tool(() => {
+    stage("old", 2000)
+    process = start_run(1h, "--verbose {parts} --piece-size 100")
+    stage("a.part", 10)
+    pass(1s)
+    remove_file("stage/old")
+    pass(2s)
+
+    // The 10 bytes did arrive during the last pause.
+    expect last_line(process).contains("running: backlog 10 B, projected 20 B,")
+  })
+}
+
+test "with a piece size, there's no lookahead while the unfinished bytes reach the low mark" {
+  with_tool(() => {
+    (option, size, projected) = each(
+      ("--piece-size 300", 199, 300 + 199 + 2 * 199),
+      ("--piece-size 300", 200, 300 + 200),
+      ("", 200, 200 + 200 + 2 * 200),
+    )
+
+    process = start_run(1h, "--low 200 --verbose {parts} {option}")
+    stage("a.part", size)
+    pass(1s)
+    expect last_line(process).contains("running: backlog {size} B, projected {projected} B,")
+  })
+}
+
 test "a mistake in the options for unfinished files" {
   with_tool(() => {
     Exec.register("convert", Script {})
@@ -508,6 +582,8 @@ test "a mistake in the options for unfinished files" {
       ("--unfinished=", "--unfinished"),
       ("--unfinished a/*.part", "--unfinished"),
       ("{parts} --unfinished *.[ab", "--unfinished"),
+      ("--piece-size 10", "--piece-size needs --unfinished"),
+      ("{parts} --piece-size 1001", "--piece-size can't be over --high"),
     )
 
     outcome = run_command("{marks} {mistake} convert")

@@ -1,8 +1,13 @@
 // Keeps track of the unfinished files, which the carrier won't take. A piece is one such file, or a
 // folder of them.
-import ./ledger { ByteCount, Inode, Scan, Sighting }
+import ./ledger { ByteCount, Inode, Scan, Sighting, is_same_file }
 
-pub type Pieces { piece_of: Map<Inode, Inode> = Map() }  // for each unfinished file
+pub type Pieces {
+  piece_of: Map<Inode, Inode> = Map(),  // for each unfinished file
+  // The files that are new or have grown since the converter started. Finished ones are here too,
+  // since a rename can put them in a piece.
+  grown: Set<Inode> = Set(),
+}
 
 pub fn Pieces.new() -> Pieces { Pieces {} }
 
@@ -28,6 +33,26 @@ pub fn Pieces.record(edit self, scan: Scan) {
   }
 }
 
+// Call this for each scan since the converter started. `known` has what the earlier scans saw.
+pub fn Pieces.note_growth(edit self, known: Map<Inode, Sighting>, scan: Scan) {
+  claim every inode: Inode {
+    @grown.has(inode)
+      == if scan.files.get(inode) is some(file) {
+        (old @grown).has(inode) or not ledger.covers(known, inode, file)
+      } else {
+        (old @grown).has(inode) and not scan.is_complete
+      }
+  }
+
+  if scan.is_complete { @grown.retain(inode => scan.files.has(inode)) }
+  for inode, file in scan.files {
+    is_no_larger = known.get(inode) is some(earlier)
+      and is_same_file(earlier, file)
+      and file.size <= earlier.size
+    if not is_no_larger { @grown.add(inode) }
+  }
+}
+
 // The bytes in those of `files` that are in a piece.
 pub spec fn bytes_in(piece_of: Map<Inode, Inode>, files: Map<Inode, Sighting>) -> Int {
   piece_of.entry_list().sum(entry => files.get(entry.key)?.size else 0)
@@ -39,6 +64,39 @@ pub fn Pieces.unfinished_bytes(self, files: Map<Inode, Sighting>) -> ByteCount {
 
   var total: ByteCount = 0
   for inode, _ in @piece_of { total += size_of(inode, files) }
+  total
+}
+
+spec fn size_of_piece(
+  piece: Inode,
+  members: [MapEntry<Inode, Inode>],
+  files: Map<Inode, Sighting>,
+) -> Int {
+  members.sum(entry => if entry.value == piece { files.get(entry.key)?.size else 0 } else { 0 })
+}
+
+// Returns how much the pieces still have to grow, for each to reach `full_size`.
+pub fn Pieces.lacking_bytes(self, files: Map<Inode, Sighting>, full_size: ByteCount) -> ByteCount {
+  // There's room for any piece with a new or grown file to be finished, and leftovers add nothing.
+  claim every inode, piece in @piece_of {
+    if @grown.has(inode) {
+      result >= full_size - size_of_piece(piece, @piece_of.entry_list(), files)
+    }
+  }
+
+  claim if every inode, _ in @piece_of { not @grown.has(inode) } { result == 0 }
+
+  var sizes = Map<Inode, ByteCount>(), growing = Set<Inode>()
+  for inode, piece in @piece_of {
+    sizes.get_or_insert(piece, 0) += size_of(inode, files)
+    if @grown.has(inode) { growing.add(piece) }
+  }
+
+  var total: ByteCount = 0
+  for piece, size in sizes {
+    if growing.has(piece) { total += max(full_size - size, 0) }
+  }
+
   total
 }
 

@@ -21,6 +21,11 @@ pub spec fn is_below_low(reading: Reading?, marks: Marks) -> Bool {
   reading is some(seen) and seen.is_complete and seen.backlog < marks.low
 }
 
+// Whether usage would still not be below the low mark once every finished file had been taken.
+pub fn blocks_resume(unfinished: ByteCount?, marks: Marks) -> Bool {
+  unfinished is some(bytes) and bytes >= marks.low
+}
+
 // `reading` is none if the folder couldn't be scanned.
 pub fn next_state(state: State, reading: Reading?, marks: Marks) -> State {
   // A pause for backlog ends when usage is below the low mark, and at no other time.

@@ -24,6 +24,7 @@ pub data Settings {
   grace: Span,
   is_verbose: Bool,
   unfinished: List<Pattern>,
+  piece_size: ByteCount?,
 }
 
 pub type Outcome = ended(Exit) | canceled(unix.SignalKind)
@@ -314,8 +315,17 @@ fn Supervisor.measure(edit self) -> Reading {
       and (if scan.is_complete { result.backlog == scan.total_size() })
   }
 
+  claim if succeeds { result.backlog == @ledger.backlog }
+
+  // Only a piece size changes the projection.
   claim if succeeds {
-    result.backlog == @ledger.backlog and result.projected == @forecast.project(result.backlog)
+    result.projected
+      == if @settings.piece_size is some(size) {
+        lacking = @pieces.lacking_bytes(@ledger.files, size)
+        @forecast.project(result.backlog, lacking, (result.unfinished else 0) < @settings.marks.low)
+      } else {
+        @forecast.project(result.backlog, 0, true)
+      }
   }
 
   // Once the first complete scan is past, the rates and the report get each scan's flow, once.
@@ -351,6 +361,10 @@ fn Supervisor.measure(edit self) -> Reading {
 
   scan = @scanner.scan(@ledger.files)
   @pieces.record(scan)
+  if @settings.piece_size is not none and @gate.has_started() {
+    @pieces.note_growth(@ledger.files, scan)
+  }
+
   flow = @ledger.record(scan)
   now = Clock.monotonic()
   elapsed = now - replace(edit @scanned_at, now)
@@ -367,12 +381,16 @@ fn Supervisor.measure(edit self) -> Reading {
   @tally.note_backlog(backlog)
   unfinished = @unfinished_bytes()
   if unfinished is some(bytes) { @tally.note_unfinished(bytes) }
-  Reading {
-    backlog,
-    projected: @forecast.project(backlog),
-    is_complete: scan.is_complete,
-    unfinished,
-  }
+  Reading { backlog, projected: @project(unfinished), is_complete: scan.is_complete, unfinished }
+}
+
+fn Supervisor.project(self, unfinished: ByteCount?) -> ByteCount {
+  piece_size = @settings.piece_size else return @forecast.project(@ledger.backlog)
+  lacking = @pieces.lacking_bytes(@ledger.files, piece_size)
+
+  // A pause that began now could never end, so it isn't worth one to allow for a trend.
+  looks_ahead = not policy.blocks_resume(unfinished, @settings.marks)
+  @forecast.project(@ledger.backlog, lacking, looks_ahead)
 }
 
 fn Supervisor.unfinished_bytes(self) -> ByteCount? {
