@@ -575,6 +575,45 @@ test "with a piece size, there's no lookahead while the unfinished bytes reach t
   })
 }
 
+test "a stuck run says so once in each pause, which goes on until the piece is cleared away" {
+  with_tool(() => {
+    line = "backpause: stuck: unfinished 500 B, low mark 500 B\n"
+    process = start_run(1h, parts)
+    for pause in 0..2 {
+      stage("a.part", 500)
+      stage("b.fits", 600)
+
+      // The scan that starts the pause didn't begin in it, and the next one is incomplete.
+      pass(1s)
+      lose_changes()
+      pass(1s)
+      expect is_stopped() and process.stderr().count(line) == pause
+      pass(1s)
+      expect process.stderr().ends_with(line)
+      lose_changes()
+      remove_file("stage/b.fits")
+      pass(10s)
+      expect is_stopped() and process.stderr().count(line) == pause + 1
+      remove_file("stage/a.part")
+      pass(1s)
+      expect not is_stopped()
+    }
+  })
+}
+
+test "a converter that's running or held isn't stuck" {
+  with_tool(() => {
+    stage("a.part", 600)
+    process = start_run(1h, parts)
+    pass(2s)
+    rename("stage", "away")
+    pass(2s)
+    rename("away", "stage")
+    pass(2s)
+    expect Exec.signals.last() == :cont and not process.stderr().contains("stuck")
+  })
+}
+
 test "a mistake in the options for unfinished files" {
   with_tool(() => {
     Exec.register("convert", Script {})

@@ -50,3 +50,17 @@ pub fn next_state(state: State, reading: Reading?, marks: Marks) -> State {
     :starting | :running | :held => if seen.projected > marks.high { :paused } else { :running }
   }
 }
+
+// `state` is the one in which the scan began. Until a pause has begun, the converter may yet finish
+// the pieces that the scan sees.
+pub fn is_stuck(state: State, reading: Reading, marks: Marks) -> Bool {
+  claim result
+    == (state is :paused and reading.is_complete and (reading.unfinished else 0) >= marks.low)
+
+  // Whatever the carrier takes, the pause can't end while the unfinished files are left.
+  claim every later: Reading {
+    if result and later.backlog >= (reading.unfinished else 0) { not is_below_low(later, marks) }
+  }
+
+  state is :paused and reading.is_complete and blocks_resume(reading.unfinished, marks)
+}

@@ -43,7 +43,8 @@ type Supervisor {
   log: Logbook,
   scanned_at: MonotonicTime,
   stall_warning_due: MonotonicTime?,
-  scan_failure: Text? = none,  // why the latest scan failed, so that it's only logged once
+  scan_failure: Text? = none,      // why the latest scan failed, so that it's only logged once
+  has_logged_stuck: Bool = false,  // in this pause
 }
 
 pub fn run(folder: Path, take command: exec.Command, settings: Settings) -> Outcome {
@@ -281,8 +282,16 @@ fn Supervisor.step(edit self, signals: sockets.SignalQueue) -> Request? {
   details = describe(reading, @forecast)
   @gate.steer(reading, state => @log.add(state_line(state, details)))
   if @settings.is_verbose and @gate.state == previous { @log.add(state_line(@gate.state, details)) }
+  if policy.is_stuck(previous, reading, @gate.marks) { @note_stuck(reading) }
+  if @gate.state is not :paused { @has_logged_stuck = false }
   @warn_if_stalled(details)
   request
+}
+
+fn Supervisor.note_stuck(edit self, reading: Reading) {
+  if replace(edit @has_logged_stuck, true) { return }
+  unfinished = reading.unfinished else panic("only unfinished files make a run stuck")
+  @log.add("stuck: unfinished {sizes.show(unfinished)}, low mark {sizes.show(@gate.marks.low)}")
 }
 
 // The carrier may be down, or the backlog may be files that only the converter can finish.
