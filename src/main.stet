@@ -73,6 +73,7 @@ claim before supervisor.run(folder, _, settings) {
       and settings.is_verbose == options.verbose
       and settings.unfinished == options.unfinished
       and settings.piece_size == options.piece_size?.bytes
+      and settings.give_up == options.give_up
   }
 }
 
@@ -87,12 +88,14 @@ data Options {
   grace: Allowance = 10s,     // how long a canceled converter has to exit
   unfinished: List<Pattern>,  // the names of unfinished files and folders, such as '*.part'
   piece_size: Mark?,          // how large an unfinished file or folder gets
+  give_up: Allowance?,        // end a run that unfinished files have kept paused for this long
   verbose: Bool,              // log every scan
   program: cli.Setting,       // the converter
   arguments: cli.Rest,        // its arguments
 }
   where low.bytes < high.bytes, "--low has to be below --high",
     piece_size is none or not unfinished.is_empty(), "--piece-size needs --unfinished",
+    give_up is none or not unfinished.is_empty(), "--give-up needs --unfinished",
     (piece_size?.bytes else 0) <= high.bytes, "--piece-size can't be over --high"
 
 Options is cli.Cli {
@@ -105,6 +108,7 @@ Options is cli.Cli {
   grace as "--grace TIME"
   unfinished as "--unfinished PATTERN"
   piece_size as "--piece-size SIZE"
+  give_up as "--give-up TIME"
   verbose as "-v --verbose"
   program as "PROGRAM"
   arguments as "ARGUMENT"
@@ -114,6 +118,7 @@ type Period = Duration where it > 0s, "has to be more than 0s"
 type Allowance = Duration where it >= 0s, "can't be negative"
 
 // The wrapper's own exit codes are those of env and timeout, which a converter is unlikely to use.
+const gave_up: u8 = 124
 const wrapper_failed: u8 = 125
 const not_runnable: u8 = 126
 const not_found: u8 = 127
@@ -134,6 +139,7 @@ fn main() -> u8 {
     is_verbose: options.verbose,
     unfinished: options.unfinished,
     piece_size: options.piece_size?.bytes,
+    give_up: options.give_up,
   }
 
   program = options.program.text()
@@ -154,6 +160,7 @@ fn main() -> u8 {
   match outcome {
     :ended(:exited(code)) => code
     :ended(:killed(number)) => u8(128 + number)
+    :gave_up => gave_up
     :canceled(signal) => {
       // Shells expect a program to end by the signal that it received.
       Signals.exit_with_signal(signal)

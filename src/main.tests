@@ -614,6 +614,102 @@ test "a converter that's running or held isn't stuck" {
   })
 }
 
+test "giving up cancels the converter as SIGTERM does, once every scan for that long was stuck" {
+  with_tool(() => {
+    seconds = each(0, 3)
+    process = start_run(1h, "{parts} --give-up {seconds}s")
+    stage("a.part", 2000)
+    expect process.wait_for_exit(1.4s + 1s * seconds) is none
+    expect process.wait_for_exit(200ms) == 124
+    expect Exec.signals == List.filled(seconds + 2, unix.SignalKind.stop) + [:term, :cont]
+    expect process.stderr().lines()[2..5] == [
+      "backpause: stuck: unfinished 1.9 KiB, low mark 500 B",
+      "backpause: gave up",
+      "backpause: time lost: {seconds + 1}.00 s of {seconds + 2}.00 s, in 1 pause",
+    ]
+  })
+}
+
+test "a converter that's given up on has its grace period, and the scans go on" {
+  with_tool(() => {
+    Exec.register("convert", Script { steps: [:sleep(1h)], ignores_signals: true })
+    process = start_command("{marks} --interval 1s --grace 5s {parts} --give-up 0s convert")
+    pass(500ms)
+    stage("a.part", 2000)
+    pass(2s)
+    stage("a.part", 3000)
+    pass(1s)
+    remove_file("stage/a.part")
+    expect process.wait_for_exit(3.4s) is none and not Exec.signals.has(:kill)
+    expect process.wait_for_exit(200ms) == 124 and Exec.signals.has(:kill)
+    expect process.stderr().contains("time lost: 1.00 s of 7.00 s")
+    expect last_line(process).contains("peak unfinished: 3000 bytes")
+  })
+}
+
+test "a run can give up on leftovers without starting the converter" {
+  with_tool(() => {
+    stage("old.part", 2000)
+    process = start_run(1h, "{parts} --give-up 0s")
+    expect process.wait_for_exit(600ms) == 124 and Exec.calls.is_empty()
+  })
+}
+
+test "any scan that isn't stuck, or a Ctrl-Z, starts the wait to give up over" {
+  with_tool(() => {
+    process = start_run(1h, "{parts} --give-up 3s")
+    stage("a.part", 2000)
+    pass(4s)
+    match each(0..4) {
+      0 => pass_second(:incomplete)
+      1 => pass_second(:unreadable)
+      2 => {
+        rename("stage/a.part", "stage/a.fits")
+        pass(1s)
+        rename("stage/a.fits", "stage/a.part")
+      }
+      else => {
+        process.signal(:tstp)
+        pass(10s)
+        process.signal(:cont)
+        expect process.wait_for_exit(2.9s) is none and process.wait_for_exit(200ms) == 124
+        return
+      }
+    }
+
+    expect process.wait_for_exit(3.4s) is none and process.wait_for_exit(200ms) == 124
+    expect process.stderr().count("stuck") == 1
+  })
+}
+
+test "a signal that comes during the scan that would give up is acted on first" {
+  with_tool(() => {
+    process = start_run(1h, "{parts} --give-up 0s")
+    stage("a.part", 2000)
+    pass(1s)
+    (signal, exit_code): (unix.SignalKind, Int?) = each((:int, 130), (:tstp, none), (:cont, 124))
+    Signals.received.answer_next(:ok(signal))
+    expect process.wait_for_exit(1s) == exit_code and process.stderr().contains("stuck")
+  })
+}
+
+test "a pause that the carrier could end is never given up on, however slow the carrier is" {
+  with_tool(() => {
+    process = start_run(1h, "--interval 1m {parts} --give-up 0s")
+    stage("a.part", 499)
+    stage("b.fits", 2000)
+    main_host().run_function(() => {
+      file_details.make_hard_link("stage/b.fits", "stage/b.part") catch e { panic("{e}") }
+    })
+
+    pass(30m)
+    expect is_stopped() and not process.stderr().contains("stuck")
+    for name in ["b.part", "b.fits"] { remove_file("stage/{name}") }
+    pass(1m)
+    expect Exec.signals.last() == :cont
+  })
+}
+
 test "a mistake in the options for unfinished files" {
   with_tool(() => {
     Exec.register("convert", Script {})
@@ -623,6 +719,8 @@ test "a mistake in the options for unfinished files" {
       ("{parts} --unfinished *.[ab", "--unfinished"),
       ("--piece-size 10", "--piece-size needs --unfinished"),
       ("{parts} --piece-size 1001", "--piece-size can't be over --high"),
+      ("--give-up 1m", "--give-up needs --unfinished"),
+      ("{parts} --give-up=-1s", "--give-up"),
     )
 
     outcome = run_command("{marks} {mistake} convert")

@@ -25,9 +25,10 @@ pub data Settings {
   is_verbose: Bool,
   unfinished: List<Pattern>,
   piece_size: ByteCount?,
+  give_up: Span?,
 }
 
-pub type Outcome = ended(Exit) | canceled(unix.SignalKind)
+pub type Outcome = ended(Exit) | canceled(unix.SignalKind) | gave_up
 
 // How long the converter waits, with nothing draining, before there's a warning.
 const stall_time = 1m
@@ -43,8 +44,9 @@ type Supervisor {
   log: Logbook,
   scanned_at: MonotonicTime,
   stall_warning_due: MonotonicTime?,
-  scan_failure: Text? = none,      // why the latest scan failed, so that it's only logged once
-  has_logged_stuck: Bool = false,  // in this pause
+  scan_failure: Text? = none,          // why the latest scan failed, so that it's only logged once
+  has_logged_stuck: Bool = false,      // in this pause
+  stuck_since: MonotonicTime? = none,  // every scan since then has found the run stuck
 }
 
 pub fn run(folder: Path, take command: exec.Command, settings: Settings) -> Outcome {
@@ -64,7 +66,11 @@ pub fn run(folder: Path, take command: exec.Command, settings: Settings) -> Outc
   claim Forecast.new.calls.size <= 1 and Tally.new.calls.size <= 1 and Pieces.new.calls.size <= 1
 
   // The converter is canceled if that's how the run ends, and not otherwise.
-  claim before Gate.cancel(_, signal) { Supervisor.supervise returned :canceled(signal) }
+  claim before Gate.cancel(_, signal) {
+    Supervisor.supervise returned :canceled(signal)
+      or (signal is :term and Supervisor.supervise returned :gave_up)
+  }
+
   claim if succeeds {
     Supervisor.supervise returned result and (result is :ended(_) or Gate.cancel called)
   }
@@ -104,10 +110,17 @@ fn Supervisor.supervise(edit self, signals: sockets.SignalQueue) -> Outcome {
 
   claim if Converter.start returned _ { @gate.has_started() }
 
-  // The run goes on until the converter has ended, or a signal asks for a cancel.
+  // The run goes on until the converter has ended, a signal asks for a cancel, or it gives up.
   claim if succeeds and result is :ended(status) { Converter.wait returned some(status) }
   claim if succeeds and result is :canceled(signal) {
     signal is not :cont | :tstp and sockets.SignalQueue.next returned some(signal)
+  }
+
+  // It only gives up if it was asked to, on a pause that taking every finished file wouldn't end.
+  claim if succeeds and result is :gave_up {
+    old @settings.give_up is not none
+      and @gate.state is :paused
+      and scan_blocks_resume(old @gate.marks)
   }
 
   // It only waits longer than the interval for a signal once it has held the converter.
@@ -119,6 +132,7 @@ fn Supervisor.supervise(edit self, signals: sockets.SignalQueue) -> Outcome {
   claim before requests.next(_, wait) {
     wait == old @settings.interval
       or (wait == 0s and Converter.start never called)
+      or (wait == 0s and last Supervisor.is_out_of_patience returned true)
       or (last Gate.steer(_, reading, _) returned _ and reading is none)
   }
 
@@ -133,15 +147,22 @@ fn Supervisor.supervise(edit self, signals: sockets.SignalQueue) -> Outcome {
     var request = @step(signals)
     if request is none | some(:carry_on) {
       @tally.note_state(Clock.monotonic(), is_stopped: @gate.state is not :running)
-      (exit, received) =
-        tasks.race(() => @gate.wait(), () => requests.next(signals, @settings.interval))
+
+      // Even a run that's about to give up looks for what happened during the scan.
+      wait = if @is_out_of_patience() { 0s } else { @settings.interval }
+      (exit, received) = tasks.race(() => @gate.wait(), () => requests.next(signals, wait))
       if exit is some(status) { return :ended(status) }
       request = received
     }
 
     if request == :suspend { request = @suspend(signals) }
     if request is some(:cancel(signal)) { return :canceled(signal) }
+    if @is_out_of_patience() { return :gave_up }
   }
+}
+
+fn Supervisor.is_out_of_patience(self) -> Bool {
+  @settings.give_up is some(time) and @stuck_since is some(since) and @scanned_at - since >= time
 }
 
 // Handles Ctrl-Z, which would otherwise leave the converter running with nobody watching. Returns
@@ -149,11 +170,12 @@ fn Supervisor.supervise(edit self, signals: sockets.SignalQueue) -> Outcome {
 fn Supervisor.suspend(edit self, signals: sockets.SignalQueue) -> Request? {
   claim before Gate.steer(_, reading, _) { reading is none }
   claim if succeeds and (old @gate).has_child_if_due() { @gate.has_child_if_due() }
-  claim if succeeds { result != :suspend }
+  claim if succeeds { result != :suspend and @stuck_since is none }
   claim if succeeds and result is some(:cancel(signal)) {
     signal is not :cont | :tstp and sockets.SignalQueue.next returned some(signal)
   }
 
+  @stuck_since = none
   @gate.steer(none, state => @log.add(state_line(state, "the wrapper is suspended")))
   @tally.note_state(Clock.monotonic(), is_stopped: true)
 
@@ -187,6 +209,10 @@ fn Supervisor.finish(edit self, outcome: Outcome?) {
     @cancel(signal, @settings.grace)
     @tally.note_state(Clock.monotonic(), is_stopped: false)
     @log.add("canceled by SIG{signal.name.upper_ascii()}")
+  } else if outcome is some(:gave_up) {
+    @cancel(:term, @settings.grace)
+    @tally.note_state(Clock.monotonic(), is_stopped: false)
+    @log.add("gave up")
   }
 
   // The converter's last writes may be its largest overshoot.
@@ -221,6 +247,13 @@ fn Supervisor.cancel(edit self, signal: unix.SignalKind, grace: Span) {
 // Whether the latest scan was complete, and what it saw comes to less than the low mark.
 spec fn scan_is_below_low(marks: Marks) -> Bool {
   last Scanner.scan returned scan and scan.is_complete and scan.total_size() < marks.low
+}
+
+// Whether the latest scan was complete, and the files that it saw in pieces reach the low mark.
+spec fn scan_blocks_resume(marks: Marks) -> Bool {
+  last Scanner.scan returned scan
+    and scan.is_complete
+    and pieces.bytes_in(scan.piece_of, scan.files) >= marks.low
 }
 
 spec fn is_canceled() -> Bool { requests.next returned some(:cancel(_)) }
@@ -267,6 +300,20 @@ fn Supervisor.step(edit self, signals: sockets.SignalQueue) -> Request? {
     not is_canceled() and after Supervisor.measure returned _ { requests.next called }
   }
 
+  // The wait to give up starts or goes on if this scan finds the run stuck, and is over otherwise.
+  claim if succeeds {
+    is_stuck = old @gate.state is :paused
+      and not (old @settings).unfinished.is_empty()
+      and scan_blocks_resume(marks)
+      and not is_canceled()
+    if is_stuck {
+      @stuck_since == (old @stuck_since else @scanned_at)
+    } else {
+      @stuck_since is none
+    }
+  }
+
+  stuck_since = @stuck_since.take()
   reading = @measure() catch e {
     // Before anything has started, this is most likely a mistake on the command line.
     if @gate.state is :starting { fail e }
@@ -282,13 +329,17 @@ fn Supervisor.step(edit self, signals: sockets.SignalQueue) -> Request? {
   details = describe(reading, @forecast)
   @gate.steer(reading, state => @log.add(state_line(state, details)))
   if @settings.is_verbose and @gate.state == previous { @log.add(state_line(@gate.state, details)) }
-  if policy.is_stuck(previous, reading, @gate.marks) { @note_stuck(reading) }
+  if policy.is_stuck(previous, reading, @gate.marks) {
+    @stuck_since = stuck_since else @scanned_at
+    @log_stuck(reading)
+  }
+
   if @gate.state is not :paused { @has_logged_stuck = false }
   @warn_if_stalled(details)
   request
 }
 
-fn Supervisor.note_stuck(edit self, reading: Reading) {
+fn Supervisor.log_stuck(edit self, reading: Reading) {
   if replace(edit @has_logged_stuck, true) { return }
   unfinished = reading.unfinished else panic("only unfinished files make a run stuck")
   @log.add("stuck: unfinished {sizes.show(unfinished)}, low mark {sizes.show(@gate.marks.low)}")
