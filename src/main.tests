@@ -749,6 +749,13 @@ fn ModelFolder.path(self, name: Name) -> Path {
   if name < 2 { "stage/{name}" } else { "stage/sub{@subfolder}/{name}" }
 }
 
+const model_patterns = "--unfinished 1 --unfinished 3 --unfinished sub*[13579]"
+
+// Under those patterns, the subfolder is a piece after every other rename. Its id is -1.
+fn ModelFolder.piece(self, name: Name, file: ModelFile) -> Int? {
+  if name >= 2 and @subfolder % 2 == 1 { -1 } else if name is 1 | 3 { file.inode } else { none }
+}
+
 // Creates the file if it's missing, and returns its inode.
 fn resize(path: Path, size: Size) -> Int {
   main_host()
@@ -792,6 +799,9 @@ type ModelWrapper {
   produced: Int = 0,
   drained: Int = 0,
   peak: Int = 0,
+  piece_size: Int? = none,
+  pieces: Map<Int, Int?> = Map(),  // by inode
+  leftovers: Set<Int> = Set(),     // the inodes that were there at the start, and haven't grown
 }
 
 fn ModelWrapper.is_stopped(self) -> Bool { @is_paused or @is_held }
@@ -813,7 +823,23 @@ fn rate(samples: [(Int, Int)]) -> Int {
 
 fn ModelWrapper.projected(self) -> Int {
   largest_step = in_window(@fills).map(kept => kept.1).max() else 0
-  @backlog() + largest_step + @late + 2 * max(rate(@fills) - rate(@drains), 0)
+  lookahead = if @piece_size is not none and @unfinished() >= 500 { 0 } else { 2 }
+  @backlog() + @lacking() + largest_step + @late + lookahead * max(rate(@fills) - rate(@drains), 0)
+}
+
+fn ModelWrapper.unfinished(self) -> Int {
+  @sizes.map((inode, size) => if @piece(inode) is none { 0 } else { size }).sum()
+}
+
+fn ModelWrapper.piece(self, inode: Int) -> Int? { @pieces.get(inode) else panic("never seen") }
+
+fn ModelWrapper.lacking(self) -> Int {
+  full_size = @piece_size else return 0
+  Set.of(@sizes.keys().filter_map(inode => @piece(inode))).keys().sum(piece => {
+    files = @sizes.entry_list().filter(file => @piece(file.key) == piece)
+    is_leftover = files.all(file => @leftovers.has(file.key))
+    if is_leftover { 0 } else { max(full_size - files.sum(file => file.value), 0) }
+  })
 }
 
 fn ModelWrapper.scan(edit self, folder: ModelFolder, visibility: Visibility) {
@@ -829,6 +855,11 @@ fn ModelWrapper.scan(edit self, folder: ModelFolder, visibility: Visibility) {
   changes = inodes.map(inode => (sizes.get(inode) else 0) - (@sizes.get(inode) else 0))
   produced = changes.sum(change => max(change, 0))
   drained = changes.sum(change => max(-change, 0))
+  for name, file in folder.files { @pieces[file.inode] = folder.piece(name, file) }
+  @leftovers = Set.of(@leftovers.keys().filter(inode => {
+    sizes.get(inode) is some(size) and @sizes.get(inode) is some(earlier) and size <= earlier
+  }))
+
   @sizes = sizes
   @produced += produced
   @drained += drained
@@ -900,5 +931,86 @@ test "the pauses and the report agree with a plain model" (seconds: Seconds) {
     for name, file in folder.files {
       expect read_file_bytes(folder.path(name).display())?.size == file.size
     }
+  })
+}
+
+type Leftovers = List<(Name, Step)> where it.size <= 4
+type Patience = Int where 0 <= it <= 3
+
+test "pieces, stuck runs and giving up agree with the plain model" (
+  leftovers: Leftovers,
+  piece_size: Length,
+  patience: Patience?,
+  seconds: Seconds,
+) {
+  with_tool(() => {
+    write_file("stage/sub0/.keep", "")
+    remove_file("stage/sub0/.keep")
+    var folder = ModelFolder {}
+    var model = ModelWrapper {}
+    var options = "--window 3s -v {model_patterns}"
+    if piece_size > 0 {
+      options.add(" --piece-size {piece_size}")
+      model.piece_size = piece_size
+    }
+
+    if patience is some(time) { options.add(" --give-up {time}s") }
+    for (name, size) in leftovers { folder.apply(:write(name, size)) }
+    for name, file in folder.files {
+      model.sizes[file.inode] = file.size
+      model.pieces[file.inode] = folder.piece(name, file)
+      model.leftovers.add(file.inode)
+    }
+
+    process = start_run(1h, options)
+    var peak = model.unfinished()
+    var stuck_scans = 0
+    var stuck_pauses = 0
+    var is_logged = false
+    var exit_code = 143
+    for second in seconds {
+      for deed in second.deeds { folder.apply(deed) }
+      was_paused = model.is_paused
+      pass_second(second.scan)
+      model.scan(folder, second.scan)
+      peak = max(peak, model.unfinished())
+      is_stuck = was_paused and second.scan is :whole and model.unfinished() >= 500
+      stuck_scans = if is_stuck { stuck_scans + 1 } else { 0 }
+      if is_stuck and not is_logged { stuck_pauses += 1 }
+      is_logged = model.is_paused and (is_logged or is_stuck)
+      expect process.stderr().count("stuck: ") == stuck_pauses
+      if second.scan is not :unreadable {
+        line = process.stderr().lines().last_where(logged => logged.contains("filling")) else ""
+        expect line.contains("projected {sizes.show(model.projected())},")
+        expect line.ends_with(", unfinished {sizes.show(model.unfinished())}")
+      }
+
+      // The harms, which only depend on what's really in the folder.
+      has_given_up = process.stderr().contains("gave up")
+      usage = folder.files.values().sum(file => file.size)
+      finished = folder.files.map((name, file) => if folder.piece(name, file) is none {
+        file.size
+      } else {
+        0
+      })
+
+      if has_given_up { expect was_paused and usage - finished.sum() >= 500 }
+      if was_paused and usage >= 500 { expect is_stopped() or has_given_up }
+
+      expect has_given_up == (patience is some(time) and stuck_scans > time)
+      if has_given_up {
+        exit_code = 124
+        break
+      }
+
+      expect is_stopped() == model.is_stopped()
+    }
+
+    if exit_code == 143 { process.signal(:term) }
+    expect process.wait_for_exit(1s) == exit_code
+    model.scan(folder, :whole)
+    expect process.stderr().contains("produced: {model.produced} bytes")
+    expect process.stderr().contains("drained: {model.drained} bytes")
+    expect last_line(process).contains("peak unfinished: {max(peak, model.unfinished())} bytes")
   })
 }
