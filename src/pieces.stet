@@ -84,16 +84,34 @@ pub fn Pieces.lacking_bytes(self, files: Map<Inode, Sighting>, full_size: ByteCo
     }
   }
 
-  claim if every inode, _ in @piece_of { not @grown.has(inode) } { result == 0 }
+  spec are_all_leftovers = every inode, _ in @piece_of { not @grown.has(inode) }
+  claim if are_all_leftovers { result == 0 }
 
   var sizes = Map<Inode, ByteCount>(), growing = Set<Inode>()
   for inode, piece in @piece_of {
+    invariant every id: Inode {
+      (sizes.get(id) else 0) + size_of_piece(id, _rest.entry_list(), files)
+        == size_of_piece(id, @piece_of.entry_list(), files)
+    }
+
+    invariant every file, id in @piece_of {
+      if @grown.has(file) and not _rest.has(file) { growing.has(id) and sizes.has(id) }
+    }
+
+    invariant if are_all_leftovers { growing.is_empty() }
+
     sizes.get_or_insert(piece, 0) += size_of(inode, files)
     if @grown.has(inode) { growing.add(piece) }
   }
 
   var total: ByteCount = 0
   for piece, size in sizes {
+    invariant every id, bytes in sizes {
+      if growing.has(id) and not _rest.has(id) { total >= full_size - bytes }
+    }
+
+    invariant if growing.is_empty() { total == 0 }
+
     if growing.has(piece) { total += max(full_size - size, 0) }
   }
 

@@ -8,7 +8,7 @@ pub data Reading {
   projected: ByteCount,
   is_complete: Bool,
   unfinished: ByteCount? = none,  // part of the backlog, or none if there are no patterns for it
-} where backlog <= projected
+} where (unfinished else 0) <= backlog <= projected
 
 pub type State =
   | starting  // waiting for a complete scan, so that no file from before counts as production

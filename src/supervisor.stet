@@ -123,6 +123,12 @@ fn Supervisor.supervise(edit self, signals: sockets.SignalQueue) -> Outcome {
       and scan_blocks_resume(old @gate.marks)
   }
 
+  claim if succeeds and result is :gave_up {
+    @stuck_since is some(since)
+      and old @settings.give_up is some(time)
+      and @scanned_at - since >= time
+  }
+
   // It only waits longer than the interval for a signal once it has held the converter.
   claim before sockets.SignalQueue.next(_, wait) {
     wait <= old @settings.interval
@@ -141,6 +147,7 @@ fn Supervisor.supervise(edit self, signals: sockets.SignalQueue) -> Outcome {
 
   loop {
     invariant @gate.has_child_if_due()
+    invariant @gate.marks == old @gate.marks
     invariant @gate.has_started() or Converter.start never called
 
     @log.send()
@@ -312,6 +319,8 @@ fn Supervisor.step(edit self, signals: sockets.SignalQueue) -> Request? {
       @stuck_since is none
     }
   }
+
+  claim if succeeds and @stuck_since is not none { @gate.state is :paused }
 
   stuck_since = @stuck_since.take()
   reading = @measure() catch e {
