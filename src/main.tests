@@ -968,7 +968,10 @@ test "pieces, stuck runs and giving up agree with the plain model" (
     var stuck_pauses = 0
     var is_logged = false
     var exit_code = 143
-    for second in seconds {
+
+    // Random seconds are seldom quiet for long enough to give up.
+    quiet = List.filled(patience else 1, Second { deeds: [], scan: :whole })
+    for second in seconds.flat_map(busy => quiet + [busy]) + quiet {
       for deed in second.deeds { folder.apply(deed) }
       was_paused = model.is_paused
       pass_second(second.scan)
