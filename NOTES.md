@@ -1,15 +1,19 @@
 # Notes
 
 ## Open questions
-- **Is a pattern with an unclosed `[` one that can't be parsed?** It's taken to be, and is refused,
-  though a shell would match the `[` itself. A typo would otherwise match nothing, and the run could
-  hang without a word. Write `\[` for that character.
-- **Which piece has a file whose names are in several?** It counts once, so it's in just one of
-  them, the last that the scan came to. A piece that's left with no files isn't one. This only
-  affects what the pieces lack of `--piece-size`.
+- **Is a rename to or from an ignored name drainage or production?** It's neither, by rule 1, though
+  the backlog changes by the file's size. The same goes for adding or removing a hard link. So the
+  report's totals needn't add up to the change in the backlog, and the projection can't foresee a
+  file that's written under an ignored name and then renamed.
+- **What if such a file also changes size between the same two scans?** That may have happened while
+  it was ignored, so it's in neither total. The backlog has its full size if it's no longer ignored.
+- **May an ignored folder be unreadable?** No: it's scanned and watched like any other, since rule 1
+  needs the files in it to be known. So it can fail a scan, and endless renames in it can leave one
+  incomplete.
 
 ## Rules that must always hold
-1. A renamed file is never counted as new production or as drainage, even if that finishes a piece.
+1. A renamed file is never counted as new production or as drainage, even if that finishes a piece,
+   or changes whether the file is ignored.
 2. Once paused for backlog, the converter stays paused until usage, with the unfinished bytes, is
    below the low mark or the run is canceled. Giving up is a cancel.
 3. The wrapper never deletes or alters staged files.
@@ -20,13 +24,16 @@
 6. The report gives the time that the converter lost and the largest overshoot that any scan saw.
 7. The wrapper never gives up on a pause that the carrier could end by taking finished files,
    however slow it is.
+8. However large an ignored file is or grows, it never causes a pause or keeps one from ending.
+9. Every file that isn't ignored counts in the backlog in full.
 
 ## Other rules
-- A file that's moved into the folder is production, and one that's moved out is drainage.
+- A file that's moved into the folder is production, and one that's moved out is drainage, unless
+  it's ignored there.
 - A file counts by its length, and not by the blocks that it takes up. One with several hard links
   counts once. Links below the folder aren't followed, but other disks mounted there are counted.
-- A file that shrinks, or is replaced by a rename, is drainage. A file that comes and goes between
-  two scans is in neither total.
+- A file that shrinks, or is replaced by a rename, is drainage, unless it's ignored. A file that
+  comes and goes between two scans is in neither total.
 - On a disk that keeps no birth times, a new file that gets the inode of one removed since the last
   scan can't be told from a rename. The backlog is still right, but both totals and rates are low.
 - The converter isn't started until a scan is complete. If the folder is then over the high mark,
@@ -49,11 +56,18 @@
 - A process that has become another user's, as under sudo, can't be paused, and is passed over.
 - The converter shares the wrapper's streams, but gets no input if that would be a terminal.
 - After a minute's pause with nothing drained there's one warning, and another for each new stall.
-- A file that a scan sees under any name outside every piece is finished in that scan, even if it's
-  renamed into a piece meanwhile. A finished file adds nothing to a piece that it's linked into.
+- A pattern with an unclosed `[` is refused, though a shell would match the `[` itself. Write `\[`.
+- A file that a scan sees under any name that isn't ignored counts in that scan, at the size that it
+  had under that name. Only a complete scan can show that a file in the backlog has become ignored.
+- A file that a scan sees under any name that's outside every piece, and isn't ignored, is finished
+  in that scan, even if it's renamed into a piece meanwhile. A finished file adds nothing to a piece
+  that it's linked into.
+- A file with names in several pieces counts in just one of them, the last that the scan came to. A
+  piece that's left with no files isn't one.
 - `--piece-size` is at least one byte, as the marks are. An empty file is a piece, and lacks it all.
 - What arrives while the converter waits to start is a leftover too. A file that a scan has seen to
-  grow since the start, or to come back into the folder, is never a leftover again.
+  grow since the start, or to come back into the folder, is never a leftover again, even if it was
+  ignored at the time.
 - The wait to give up runs from the end of the first scan that finds the run stuck, and the wrapper
   only gives up right after such a scan. A cancel, a Ctrl-Z or the converter's end during that scan
   comes first. A Ctrl-Z that SIGCONT has overtaken doesn't start the wait over.
