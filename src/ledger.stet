@@ -1,5 +1,6 @@
 // Works out what was produced and drained from one scan to the next. A file is known by its inode,
-// and its name never gets this far, so a rename has nothing here to change.
+// and its name never gets this far, so a rename can only change whether it's ignored. Ignored files
+// are kept track of too, or such a rename would pass for a new file or a removed one.
 import system
 
 // One sparse file can have a size near the largest Int, so totals are wider.
@@ -14,6 +15,14 @@ pub data Sighting {
   // Its birth time, if the system tells. A new file often gets the inode of one just removed.
   created: Int? = none,
   changed: system.FileTime,
+  is_ignored: Bool = false,  // under all of its names
+}
+
+// What the file adds to the backlog.
+fn Sighting.counted_size(self) -> FileSize {
+  claim result == if @is_ignored { 0 } else { @size }
+
+  if @is_ignored { 0 } else { @size }
 }
 
 // A scan is complete if no file can have slipped past it by being renamed.
@@ -24,13 +33,13 @@ pub data Scan {
   piece_of: Map<Inode, Inode> = Map(),
 }
 
-pub spec fn Scan.total_size(self) -> Int { @files.values().sum(file => file.size) }
+pub spec fn Scan.total_size(self) -> Int { @files.values().sum(file => file.counted_size()) }
 
 pub data Flow { produced: ByteCount = 0, drained: ByteCount = 0 }
 
 // The files that are in the folder, or may still be.
 pub type Ledger { pub readonly files: Map<Inode, Sighting>, pub readonly backlog: ByteCount }
-  claim @backlog == @files.values().sum(file => file.size)
+  claim @backlog == @files.values().sum(file => file.counted_size())
 
 pub fn Ledger.new() -> Ledger { Ledger { files: Map(), backlog: 0 } }
 
@@ -48,29 +57,47 @@ pub spec fn covers(files: Map<Inode, Sighting>, inode: Inode, file: Sighting) ->
 type Entries = [MapEntry<Inode, Sighting>]
 
 // The bytes in `seen` that are new since `known`: all of a new file, and what an old one has grown
-// by.
+// by. A file that's ignored at either end has gained nothing.
 spec fn bytes_gained(known: Map<Inode, Sighting>, seen: Entries) -> Int {
   seen.sum(entry => {
     if known.get(entry.key) is some(earlier) and is_same_file(earlier, entry.value) {
-      max(entry.value.size - earlier.size, 0)
+      is_ignored = earlier.is_ignored or entry.value.is_ignored
+      if is_ignored { 0 } else { max(entry.value.size - earlier.size, 0) }
     } else {
-      entry.value.size
+      entry.value.counted_size()
     }
   })
 }
 
 // The bytes that the inodes in `seen` have lost: what a file has shrunk by, or all of one replaced.
+// A file that's ignored at either end has lost nothing.
 spec fn bytes_lost(known: Map<Inode, Sighting>, seen: Entries) -> Int {
   seen.sum(entry => match known.get(entry.key) {
-    some(earlier) if is_same_file(earlier, entry.value) => max(earlier.size - entry.value.size, 0)
-    some(earlier) => earlier.size
+    some(earlier) if is_same_file(earlier, entry.value) => {
+      is_ignored = earlier.is_ignored or entry.value.is_ignored
+      if is_ignored { 0 } else { max(earlier.size - entry.value.size, 0) }
+    }
+    some(earlier) => earlier.counted_size()
     none => 0
+  })
+}
+
+// The bytes of the files in `seen` that are no longer ignored, less those of the ones that now are.
+spec fn bytes_reclassified(known: Map<Inode, Sighting>, seen: Entries) -> Int {
+  seen.sum(entry => {
+    if known.get(entry.key) is some(earlier)
+        and is_same_file(earlier, entry.value)
+        and earlier.is_ignored != entry.value.is_ignored {
+      entry.value.counted_size() - earlier.counted_size()
+    } else {
+      0
+    }
   })
 }
 
 // The bytes in the `known` files that `scan` didn't see.
 spec fn bytes_unseen(known: Entries, scan: Scan) -> Int {
-  known.sum(entry => if scan.files.has(entry.key) { 0 } else { entry.value.size })
+  known.sum(entry => if scan.files.has(entry.key) { 0 } else { entry.value.counted_size() })
 }
 
 pub fn Ledger.record(edit self, scan: Scan) -> Flow {
@@ -82,6 +109,7 @@ pub fn Ledger.record(edit self, scan: Scan) -> Flow {
   spec gained = bytes_gained(old @files, scan.files.entry_list())
   spec lost = bytes_lost(old @files, scan.files.entry_list())
   spec missing = bytes_unseen((old @files).entry_list(), scan)
+  spec reclassified = bytes_reclassified(old @files, scan.files.entry_list())
 
   // Nothing counts as production unless a file is new or has grown.
   claim if nothing_was_added { result.produced == 0 }
@@ -91,13 +119,13 @@ pub fn Ledger.record(edit self, scan: Scan) -> Flow {
   claim if nothing_was_removed { result.drained == 0 }
 
   // Each file adds just its own growth to production, and its own loss to drainage, whatever the
-  // other files did. A rename only alters `changed`, which plays no part, so it adds to neither.
+  // other files did. A rename only alters `changed` and `is_ignored`, so it adds to neither.
   claim result.produced == gained
   claim result.drained == lost + if scan.is_complete { missing } else { 0 }
 
   // Every byte is accounted for.
   claim if scan.is_complete { @backlog == scan.total_size() }
-  claim @backlog == old @backlog + result.produced - result.drained
+  claim @backlog == old @backlog + result.produced - result.drained + reclassified
   claim every inode: Inode {
     @files.get(inode)
       == if scan.files.has(inode) or scan.is_complete {
@@ -124,29 +152,33 @@ pub fn Ledger.record(edit self, scan: Scan) -> Flow {
     }
 
     earlier = @files.get(inode)
-    earlier_size = earlier?.size else 0
-    kept = if earlier is some(file) and is_same_file(file, later) {
-      min(file.size, later.size)
+    earlier_size = earlier?.counted_size() else 0
+    later_size = later.counted_size()
+    if earlier is some(file) and is_same_file(file, later) {
+      // Otherwise it may have been ignored when its size changed.
+      if not file.is_ignored and not later.is_ignored {
+        flow.produced += max(later_size - earlier_size, 0)
+        flow.drained += max(earlier_size - later_size, 0)
+      }
     } else {
-      0
+      flow.produced += later_size
+      flow.drained += earlier_size
     }
 
-    flow.produced += later.size - kept
-    flow.drained += earlier_size - kept
-    @backlog += later.size - earlier_size
+    @backlog += later_size - earlier_size
     @files[inode] = later
   }
 
   if scan.is_complete {
     spec merged = @files.entry_list()
-    prove @backlog == merged.sum(entry => entry.value.size)
+    prove @backlog == merged.sum(entry => entry.value.counted_size())
     @files.retain((inode, _) => scan.files.has(inode))
     remaining = total_size(@files)
-    prove remaining == @files.entry_list().sum(entry => entry.value.size)
+    prove remaining == @files.entry_list().sum(entry => entry.value.counted_size())
     prove remaining
-      == merged.filter(entry => scan.files.has(entry.key)).sum(entry => entry.value.size)
+      == merged.filter(entry => scan.files.has(entry.key)).sum(entry => entry.value.counted_size())
     prove remaining
-      == merged.sum(entry => if scan.files.has(entry.key) { entry.value.size } else { 0 })
+      == merged.sum(entry => if scan.files.has(entry.key) { entry.value.counted_size() } else { 0 })
     prove @backlog - remaining == bytes_unseen(merged, scan)
     flow.drained += @backlog - remaining
     prove @files == scan.files
@@ -159,9 +191,9 @@ pub fn Ledger.record(edit self, scan: Scan) -> Flow {
 }
 
 fn total_size(files: Map<Inode, Sighting>) -> ByteCount {
-  claim result == files.values().sum(file => file.size)
+  claim result == files.values().sum(file => file.counted_size())
 
   var total: ByteCount = 0
-  for _, file in files { total += file.size }
+  for _, file in files { total += file.counted_size() }
   total
 }

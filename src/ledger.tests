@@ -52,3 +52,38 @@ test "the largest files add up" {
   _ = ledger.record(scan_of([(1, Int.max_value(), 5), (2, Int.max_value(), 6)]))
   expect ledger.backlog == i128(Int.max_value()) * 2
 }
+
+// The same scan, with the files that have these inode numbers ignored.
+fn Scan.ignoring(take self, numbers: [Int]) -> Scan {
+  for number in numbers {
+    edit file = @files.get(Inode { device: 1, number }) else panic("it isn't in the scan")
+    file.is_ignored = true
+  }
+
+  self
+}
+
+test "an ignored file isn't in the backlog or the flow, whatever happens to it" {
+  var ledger = Ledger.new()
+  for size in [100, Int.max_value(), 7] {
+    expect ledger.record(scan_of([(1, size, 5)]).ignoring([1])) == Flow {} and ledger.backlog == 0
+  }
+
+  expect ledger.record(scan_of([(2, 30, 6)])) == Flow { produced: 30 } and ledger.backlog == 30
+}
+
+test "a file that becomes ignored, or stops being, changes the backlog but isn't in the flow" {
+  var ledger = Ledger.new()
+  _ = ledger.record(scan_of([(1, 100, 5), (2, 100, 6)]).ignoring([1]))
+  size: FileSize = each(100, 40, 900)
+  expect ledger.record(scan_of([(1, size, 5), (2, size, 6)]).ignoring([2])) == Flow {}
+  expect ledger.backlog == size
+  expect ledger.record(scan_of([])) == Flow { drained: size }
+}
+
+test "an inode that passes between an ignored file and another isn't taken for a rename" {
+  var ledger = Ledger.new()
+  _ = ledger.record(scan_of([(1, 100, 5)]).ignoring([1]))
+  expect ledger.record(scan_of([(1, 30, 6)])) == Flow { produced: 30 }
+  expect ledger.record(scan_of([(1, 100, 7)]).ignoring([1])) == Flow { drained: 30 }
+}
