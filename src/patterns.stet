@@ -1,4 +1,4 @@
-// The shell patterns that pick out the names of unfinished files and folders.
+// The shell patterns that pick out the names of unfinished or ignored files and folders.
 import glob
 import system
 

@@ -18,22 +18,34 @@ const min_follow_time = 100ms
 // The system's queue of changes is limited, so it's also read on the way through a large folder.
 const names_between_reads = 500
 
-pub type Scanner { top: Path, unfinished: List<Pattern>, arrivals: Arrivals }
+pub type Scanner {
+  top: Path,
+  unfinished: List<Pattern>,
+  ignored: List<Pattern>,
+  arrivals: Arrivals,
+}
 
-pub fn Scanner.open(top: Path, unfinished: [Pattern] = []) -> Scanner {
-  Scanner { top, unfinished, arrivals: Arrivals.open(top) }
+pub fn Scanner.open(top: Path, unfinished: [Pattern] = [], ignored: [Pattern] = []) -> Scanner {
+  Scanner { top, unfinished, ignored, arrivals: Arrivals.open(top) }
 }
 
 // `known` has what earlier scans saw, which saves opening the files that haven't changed.
 pub fn Scanner.scan(edit self, known: Map<Inode, Sighting>) -> Scan {
   top = io.Folder.open_to_read(@top)
-  var search = Search { top, known, unfinished: @unfinished }
+  var search = Search { top, known, unfinished: @unfinished, ignored: @ignored }
   is_complete = search.run(edit @arrivals) catch e {
     @arrivals.reset()
     fail e
   }
 
   @arrivals.reset()
+
+  // An incomplete scan may have missed the one name that keeps a file in the backlog. Such a file
+  // is left out, so that it stays as it was last seen.
+  if not is_complete and not @ignored.is_empty() {
+    search.files.retain((inode, file) => not (file.is_ignored and is_counted(known, inode, file)))
+  }
+
   Scan { files: take search.files, is_complete, piece_of: take search.piece_of }
 }
 
@@ -42,6 +54,7 @@ type Search {
   top: read io.Folder,
   known: read Map<Inode, Sighting>,
   unfinished: [Pattern],
+  ignored: [Pattern] = [],
   files: Map<Inode, Sighting> = Map(),
   piece_of: Map<Inode, Inode> = Map(),
   piece_of_folder: Map<Text, Inode> = Map(),  // by path, for each folder that is or is in a piece
@@ -100,10 +113,11 @@ fn has_vanished(reason: system.FsError) -> Bool { reason is :missing | :not_fold
 // Examines what's directly in a folder, and returns the paths of its subfolders.
 fn Search.visit(edit self, folder: io.Folder, path: Str, edit watched: Arrivals) -> List<Text> {
   watched.watch(path)
+  is_ignored = @is_ignored(path)
   var subfolders = List<Text>()
   for index, name in list_names(folder, edit watched) {
     if index % names_between_reads == 0 { watched.make_room() }
-    if @examine(folder, path, name) == :folder { subfolders.push(join(path, name)) }
+    if @examine(folder, path, name, is_ignored) == :folder { subfolders.push(join(path, name)) }
   }
 
   subfolders
@@ -128,7 +142,13 @@ fn list_names(folder: io.Folder, edit watched: Arrivals) -> List<Text> {
 
 // Records the entry if it's a regular file. Returns its kind, or none if it has vanished. `path` is
 // the folder's.
-fn Search.examine(edit self, folder: io.Folder, path: Str, name: Str) -> system.FileKind? {
+fn Search.examine(
+  edit self,
+  folder: io.Folder,
+  path: Str,
+  name: Str,
+  is_folder_ignored: Bool = false,
+) -> system.FileKind? {
   metadata = try file_details.metadata_in(folder, name)
   inode = Inode { device: metadata.device, number: metadata.inode }
   piece = if @unfinished.is_empty() { none } else { @piece_at(join(path, name), inode) }
@@ -142,8 +162,13 @@ fn Search.examine(edit self, folder: io.Folder, path: Str, name: Str) -> system.
     birth_time(folder, name, metadata)
   }
 
-  sighting = Sighting { size: metadata.size, created, changed: metadata.changed }
-  if piece is some(id) and not @is_finished(inode, sighting) {
+  is_ignored = is_folder_ignored or @is_ignored(name)
+  sighting = Sighting { size: metadata.size, created, changed: metadata.changed, is_ignored }
+
+  // Not even its size is updated, since it may have been renamed, and have grown only since then.
+  if is_ignored and is_counted(@files, inode, sighting) { return :file }
+
+  if piece is some(id) and not is_ignored and not @is_finished(inode, sighting) {
     @piece_of[inode] = id
   } else if not @piece_of.is_empty() {
     _ = @piece_of.swap_remove(inode)
@@ -151,6 +176,16 @@ fn Search.examine(edit self, folder: io.Folder, path: Str, name: Str) -> system.
 
   @files[inode] = sighting
   :file
+}
+
+// Whether any of the names in a path matches. The staging folder's path has none.
+fn Search.is_ignored(self, path: Str) -> Bool {
+  path != "" and @ignored.any(pattern => path.split('/').any(name => pattern.matches(name)))
+}
+
+// Whether `files` has this very file, under a name that isn't ignored.
+fn is_counted(files: Map<Inode, Sighting>, inode: Inode, file: Sighting) -> Bool {
+  files.get(inode) is some(seen) and is_same_file(seen, file) and not seen.is_ignored
 }
 
 // Returns the outermost match on the way to an entry. Its folder has always been examined first.
@@ -164,9 +199,9 @@ fn Search.piece_at(self, path: Str, inode: Inode) -> Inode? {
   if @unfinished.any(pattern => pattern.matches(name)) { inode } else { none }
 }
 
-// Whether this scan has already seen this very file under a name that's outside every piece.
+// Whether this scan has already counted this very file under a name that's outside every piece.
 fn Search.is_finished(self, inode: Inode, file: Sighting) -> Bool {
-  @files.get(inode) is some(seen) and is_same_file(seen, file) and not @piece_of.has(inode)
+  is_counted(@files, inode, file) and not @piece_of.has(inode)
 }
 
 // The system only tells this of an open file. One that can't be opened still counts, by its inode.

@@ -410,3 +410,106 @@ test "a new piece isn't finished by having the inode of a file that left during 
   _ = search.examine(search.top, "", "b.part")
   expect search.files.size == 1 and search.piece_of.size == 1
 }
+
+fn read_patterns(sources: [Str]) -> List<Pattern> {
+  sources.map(source => Pattern.read(source) else panic("refused"))
+}
+
+fn scan_ignoring(sources: [Str] = ["*.log", "notes"], known: Map<Inode, Sighting> = Map()) -> Scan {
+  sim.set_max_delay(0ms)
+  var scanner = Scanner.open("stage", read_patterns(["*.part"]), read_patterns(sources))
+  scanner.scan(known)
+}
+
+fn Scan.counted_sizes(self) -> List<Int> {
+  @files.values().filter(file => not file.is_ignored).map(file => Int(file.size)).sorted()
+}
+
+test "a name is ignored if it matches, or if a folder above it does" {
+  stage("a.log", 1)
+  stage("night/.b.log", 2)
+  stage("night/notes/old/c.fits", 3)
+  stage("d.LOG", 4)
+  stage("e.log.fits", 5)
+  stage("notes2/f", 6)
+  expect scan_ignoring().counted_sizes() == [4, 5, 6] and scan_ignoring().files.size == 6
+  expect scan_ignoring(["night*fits"]).counted_sizes() == [1, 2, 3, 4, 5, 6]
+}
+
+test "the staging folder's own name is never matched" {
+  stage("a", 1)
+  stage("night/stage/b", 2)
+  expect scan_ignoring(["stage"]).counted_sizes() == [1]
+}
+
+test "a file is only ignored while all its names are" {
+  io.make_folders("stage/notes")
+  stage("m.log", 5)
+  file_details.make_hard_link("stage/m.log", "stage/notes/m")
+  expect scan_ignoring().counted_sizes() == []
+  file_details.make_hard_link("stage/m.log", each("stage/a.fits", "stage/z.fits"))
+  expect scan_ignoring().counted_sizes() == [5]
+}
+
+test "ignoring wins over being unfinished, whichever match is outermost" {
+  stage("set.part/table", 1)
+  stage("set.part/write.log", 2)
+  stage("set.part/notes/a", 4)
+  stage("notes/b.part", 8)
+  stage("only-logs.part/c.log", 16)
+  stage("both.part", 32)
+  found = scan_ignoring(["*.log", "notes", "both*"])
+  expect found.piece_sizes() == [1] and found.counted_sizes() == [1]
+}
+
+test "an ignored name neither finishes a file nor puts it in a piece" {
+  io.make_folders("stage/notes/set.part")
+  (name, pieces): (Text, List<Int>) = each(("m.part", [5]), ("m.fits", []))
+  stage(name, 5)
+  link: Path = each("stage/a.log", "stage/z.log", "stage/notes/set.part/m")
+  file_details.make_hard_link("stage/{name}", link)
+  expect scan_ignoring().piece_sizes() == pieces and scan_ignoring().counted_sizes() == [5]
+}
+
+test "a file that's renamed at any point in a scan is seen, and counts if its new name does" {
+  stage("notes/a", 1)
+  stage("night/b", 2)
+  stage("c.log", 4)
+  (from, to, sizes): (Text, Text, List<Int>) = each(
+    ("c.log", "c.fits", [2, 4]),
+    ("c.log", "night/c", [2, 4]),
+    ("c.log", "notes/c", [2]),
+    ("notes/a", "a", [1, 2]),
+    ("notes", "night/old", [1, 2]),
+    ("notes", "night/notes", [2]),
+  )
+
+  with FileInfo = Meddler { steps: List.filled(each(0..10), Meddling.wait) + [:rename(from, to)] } {
+    found = scan_ignoring()
+    expect found.is_complete and found.sizes() == [1, 2, 4] and found.counted_sizes() == sizes
+  }
+}
+
+test "what a file grows by once it's been renamed to an ignored name isn't counted in that scan" {
+  stage("a.fits", 1)
+  folder = io.Folder.open_to_read("stage")
+  ignored = read_patterns(["*.log"])
+  var search = Search { top: folder, known: Map(), unfinished: [], ignored }
+  _ = search.examine(search.top, "", "a.fits")
+  io.rename("stage/a.fits", "stage/a.log")
+  io.open_to_write("stage/a.log").resize(5000)
+  _ = search.examine(search.top, "", "a.log")
+  expect search.files.values().map(file => (file.size, file.is_ignored)) == [(1, false)]
+}
+
+test "an incomplete scan doesn't show that a counted file has become ignored" {
+  stage("a.fits", 1)
+  stage("b.log", 2)
+  stage("c.fits", 4)
+  known = scan_ignoring().files
+  io.rename("stage/a.fits", "stage/a.log")
+  report_next(:events_lost)
+  expect scan_ignoring(known: known).sizes() == [2, 4]
+  next = scan_ignoring(known: known)
+  expect next.sizes() == [1, 2, 4] and next.counted_sizes() == [4]
+}
