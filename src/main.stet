@@ -74,6 +74,7 @@ claim before supervisor.run(folder, _, settings) {
       and settings.unfinished == options.unfinished
       and settings.piece_size == options.piece_size?.bytes
       and settings.give_up == options.give_up
+      and settings.ignored == options.ignore
   }
 }
 
@@ -89,6 +90,7 @@ data Options {
   unfinished: List<Pattern>,  // the names of unfinished files and folders, such as '*.part'
   piece_size: Mark?,          // how large an unfinished file or folder gets
   give_up: Allowance?,        // end a run that unfinished files have kept paused for this long
+  ignore: List<Pattern>,      // the names of files and folders to leave out of the backlog
   verbose: Bool,              // log every scan
   program: cli.Setting,       // the converter
   arguments: cli.Rest,        // its arguments
@@ -109,6 +111,7 @@ Options is cli.Cli {
   unfinished as "--unfinished PATTERN"
   piece_size as "--piece-size SIZE"
   give_up as "--give-up TIME"
+  ignore as "--ignore PATTERN"
   verbose as "-v --verbose"
   program as "PROGRAM"
   arguments as "ARGUMENT"
@@ -140,6 +143,7 @@ fn main() -> u8 {
     unfinished: options.unfinished,
     piece_size: options.piece_size?.bytes,
     give_up: options.give_up,
+    ignored: options.ignore,
   }
 
   program = options.program.text()

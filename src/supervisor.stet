@@ -26,6 +26,7 @@ pub data Settings {
   unfinished: List<Pattern>,
   piece_size: ByteCount?,
   give_up: Span?,
+  ignored: List<Pattern>,
 }
 
 pub type Outcome = ended(Exit) | canceled(unix.SignalKind) | gave_up
@@ -51,7 +52,10 @@ type Supervisor {
 
 pub fn run(folder: Path, take command: exec.Command, settings: Settings) -> Outcome {
   // Each part gets its settings.
-  claim before Scanner.open(top, unfinished) { top == folder and unfinished == settings.unfinished }
+  claim before Scanner.open(top, unfinished, ignored) {
+    top == folder and unfinished == settings.unfinished and ignored == settings.ignored
+  }
+
   claim before Forecast.new(window, lookahead) {
     window == settings.window and lookahead == settings.lookahead
   }
@@ -84,7 +88,7 @@ pub fn run(folder: Path, take command: exec.Command, settings: Settings) -> Outc
   converter.check_exists(command)
   var supervisor = Supervisor {
     settings,
-    scanner: Scanner.open(folder, settings.unfinished),
+    scanner: Scanner.open(folder, settings.unfinished, settings.ignored),
     ledger: Ledger.new(),
     pieces: Pieces.new(),
     forecast: Forecast.new(settings.window, settings.lookahead),

@@ -1,6 +1,7 @@
 """What the scripts in this folder share."""
 import os
 import re
+import shlex
 import signal
 import subprocess
 import time
@@ -50,6 +51,16 @@ class Run:
 
     def reported(self, label):
         return float(re.search(f"^backpause: {label}: ([0-9.]+) ", self.log(), re.M)[1])
+
+
+def check(options, *command, files={}, exit_code, output="", logs):
+    """Stages files of these sizes, and runs the built program to its end."""
+    for name, size in files.items():
+        os.makedirs(os.path.dirname(f"stage/{name}"), exist_ok=True)
+        stage(name, size)
+    words = [PROGRAM, "--folder", "stage", "--interval", "20ms", *shlex.split(options), *command]
+    run = subprocess.run(words, stdin=subprocess.DEVNULL, capture_output=True, text=True, timeout=20)
+    assert (run.returncode, run.stdout) == (exit_code, output) and logs in run.stderr, run
 
 
 def wait_until(condition):

@@ -2,26 +2,15 @@
 """Runs the built program on real folders that have unfinished files in them."""
 import itertools
 import os
-import shlex
 import signal
-import subprocess
 import sys
 import time
 
 sys.dont_write_bytecode = True
 sys.path.insert(0, os.path.dirname(os.path.abspath(__file__)))
-from harness import PROGRAM, Run, case, process_state, stage, wait_until
+from harness import Run, case, check, process_state, stage, wait_until
 
 MIB = 1 << 20
-
-
-def check(options, *command, files={}, exit_code, output="", logs):
-    for name, size in files.items():
-        os.makedirs(os.path.dirname(f"stage/{name}"), exist_ok=True)
-        stage(name, size)
-    words = [PROGRAM, "--folder", "stage", "--interval", "20ms", *shlex.split(options), *command]
-    run = subprocess.run(words, stdin=subprocess.DEVNULL, capture_output=True, text=True, timeout=20)
-    assert (run.returncode, run.stdout) == (exit_code, output) and logs in run.stderr, run
 
 
 @case
