@@ -845,7 +845,12 @@ type Seconds = List<Second> where it.size <= 16
 
 // The folder as it really is. This disk has no birth times, so a file is known by its inode alone.
 data ModelFile { inode: Int, size: Int }
-type ModelFolder { files: Map<Name, ModelFile> = Map(), subfolder: Int = 0 }
+
+type ModelFolder {
+  files: Map<Name, ModelFile> = Map(),
+  subfolder: Int = 0,
+  ignored_names: List<Text> = [],  // of files and subfolders
+}
 
 fn ModelFolder.path(self, name: Name) -> Path {
   if name < 2 { "stage/{name}" } else { "stage/sub{@subfolder}/{name}" }
@@ -853,8 +858,18 @@ fn ModelFolder.path(self, name: Name) -> Path {
 
 const model_patterns = "--unfinished 1 --unfinished 3 --unfinished sub*[13579]"
 
+fn ModelFolder.is_ignored(self, name: Name) -> Bool {
+  @ignored_names.has("{name}") or (name >= 2 and @ignored_names.has("sub{@subfolder}"))
+}
+
+// The total size of the files that aren't ignored.
+fn ModelFolder.usage(self) -> Int {
+  @files.map((name, file) => if @is_ignored(name) { 0 } else { file.size }).sum()
+}
+
 // Under those patterns, the subfolder is a piece after every other rename. Its id is -1.
 fn ModelFolder.piece(self, name: Name, file: ModelFile) -> Int? {
+  if @is_ignored(name) { return none }
   if name >= 2 and @subfolder % 2 == 1 { -1 } else if name is 1 | 3 { file.inode } else { none }
 }
 
@@ -904,10 +919,14 @@ type ModelWrapper {
   piece_size: Int? = none,
   pieces: Map<Int, Int?> = Map(),  // by inode
   leftovers: Set<Int> = Set(),     // the inodes that were there at the start, and haven't grown
+  ignored: Set<Int> = Set(),       // by inode
 }
 
 fn ModelWrapper.is_stopped(self) -> Bool { @is_paused or @is_held }
-fn ModelWrapper.backlog(self) -> Int { @sizes.values().sum() }
+
+fn ModelWrapper.backlog(self) -> Int {
+  @sizes.map((inode, size) => if @ignored.has(inode) { 0 } else { size }).sum()
+}
 
 fn in_window(samples: [(Int, Int)]) -> List<(Int, Int)> {
   var recent = List<(Int, Int)>()
@@ -952,17 +971,29 @@ fn ModelWrapper.scan(edit self, folder: ModelFolder, visibility: Visibility) {
   }
 
   var sizes = if visibility is :whole { Map<Int, Int>() } else { copy @sizes }
-  for _, file in folder.files { sizes[file.inode] = file.size }
-  inodes = Set.of(sizes.keys() + @sizes.keys())
+  var ignored = if visibility is :whole { Set<Int>() } else { copy @ignored }
+  for name, file in folder.files {
+    was_counted = @sizes.has(file.inode) and not @ignored.has(file.inode)
+    if folder.is_ignored(name) and was_counted and visibility is :incomplete { continue }
+    sizes[file.inode] = file.size
+    @pieces[file.inode] = folder.piece(name, file)
+    if folder.is_ignored(name) {
+      ignored.add(file.inode)
+    } else {
+      _ = ignored.swap_remove(file.inode)
+    }
+  }
+
+  inodes = Set.of(sizes.keys() + @sizes.keys()).difference(ignored.union(@ignored))
   changes = inodes.map(inode => (sizes.get(inode) else 0) - (@sizes.get(inode) else 0))
   produced = changes.sum(change => max(change, 0))
   drained = changes.sum(change => max(-change, 0))
-  for name, file in folder.files { @pieces[file.inode] = folder.piece(name, file) }
   @leftovers = Set.of(@leftovers.keys().filter(inode => {
     sizes.get(inode) is some(size) and @sizes.get(inode) is some(earlier) and size <= earlier
   }))
 
   @sizes = sizes
+  @ignored = ignored
   @produced += produced
   @drained += drained
   @peak = max(@peak, @backlog())
@@ -1045,10 +1076,34 @@ test "pieces, stuck runs and giving up agree with the plain model" (
   patience: Patience?,
   seconds: Seconds,
 ) {
+  compare_with_model(leftovers, piece_size, patience, seconds, ignored_names: [])
+}
+
+type Names = List<Name> where it.size <= 2
+
+test "ignored files agree with the plain model" (
+  file: Name,
+  subfolders: Names,
+  leftovers: Leftovers,
+  piece_size: Length,
+  patience: Patience?,
+  seconds: Seconds,
+) {
+  ignored_names = subfolders.map(number => "sub{number}") + ["{file}"]
+  compare_with_model(leftovers, piece_size, patience, seconds, ignored_names)
+}
+
+fn compare_with_model(
+  leftovers: Leftovers,
+  piece_size: Length,
+  patience: Patience?,
+  seconds: Seconds,
+  ignored_names: [Text],
+) {
   with_tool(() => {
     write_file("stage/sub0/.keep", "")
     remove_file("stage/sub0/.keep")
-    var folder = ModelFolder {}
+    var folder = ModelFolder { ignored_names }
     var model = ModelWrapper {}
     var options = "--window 3s -v {model_patterns}"
     if piece_size > 0 {
@@ -1057,13 +1112,16 @@ test "pieces, stuck runs and giving up agree with the plain model" (
     }
 
     if patience is some(time) { options.add(" --give-up {time}s") }
+    for name in ignored_names { options.add(" --ignore {name}") }
     for (name, size) in leftovers { folder.apply(:write(name, size)) }
     for name, file in folder.files {
       model.sizes[file.inode] = file.size
       model.pieces[file.inode] = folder.piece(name, file)
       model.leftovers.add(file.inode)
+      if folder.is_ignored(name) { model.ignored.add(file.inode) }
     }
 
+    model.peak = model.backlog()
     process = start_run(1h, options)
     var peak = model.unfinished()
     var stuck_scans = 0
@@ -1092,15 +1150,16 @@ test "pieces, stuck runs and giving up agree with the plain model" (
 
       // The harms, which only depend on what's really in the folder.
       has_given_up = process.stderr().contains("gave up")
-      usage = folder.files.values().sum(file => file.size)
-      finished = folder.files.map((name, file) => if folder.piece(name, file) is none {
-        file.size
-      } else {
+      usage = folder.usage()
+      unfinished = folder.files.map((name, file) => if folder.piece(name, file) is none {
         0
+      } else {
+        file.size
       })
 
-      if has_given_up { expect was_paused and usage - finished.sum() >= 500 }
-      if was_paused and usage >= 500 { expect is_stopped() or has_given_up }
+      if has_given_up { expect was_paused and unfinished.sum() >= 500 }
+      if usage > 1000 or (was_paused and usage >= 500) { expect is_stopped() or has_given_up }
+      if was_paused and usage < 500 and second.scan is :whole { expect not is_stopped() }
 
       expect has_given_up == (patience is some(time) and stuck_scans > time)
       if has_given_up {
@@ -1116,6 +1175,8 @@ test "pieces, stuck runs and giving up agree with the plain model" (
     model.scan(folder, :whole)
     expect process.stderr().contains("produced: {model.produced} bytes")
     expect process.stderr().contains("drained: {model.drained} bytes")
+    expect process.stderr().contains("peak backlog: {model.peak} bytes")
+    expect process.stderr().contains("final backlog: {folder.usage()} bytes")
     expect last_line(process).contains("peak unfinished: {max(peak, model.unfinished())} bytes")
   })
 }

@@ -1,11 +1,13 @@
 #!/usr/bin/env python3
 """Runs the built program on real folders that have ignored files in them."""
+import itertools
 import os
 import sys
+import time
 
 sys.dont_write_bytecode = True
 sys.path.insert(0, os.path.dirname(os.path.abspath(__file__)))
-from harness import case, check
+from harness import Run, case, check, stage, wait_until
 
 LOGS = "--high 1000 --low 500 --lookahead 0s --ignore *.log"
 
@@ -60,3 +62,91 @@ def a_folder_of_ignored_files_isnt_a_piece():
 def a_pattern_with_a_slash_is_refused():
     check("--high 1000 --low 500 --lookahead 0s --ignore logs/*", "echo", "ran",
           exit_code=125, logs="--ignore has to be a shell pattern")
+
+
+@case
+def a_new_file_in_a_logs_inode_is_production():
+    check(LOGS, "sh", "-c", "sleep 0.1; rm stage/a.log; printf 01234 > stage/a.fits; sleep 0.2",
+          files={"a.log": 10}, exit_code=0, logs="produced: 5 bytes (5 B)")
+
+
+@case
+def a_storm_of_renames_to_and_from_ignored_names_is_neither_production_nor_drainage():
+    folders = ["stage/a", "stage/m/notes", "stage/notes", "stage/z"]
+    for folder in folders + ["stage/set"]:
+        os.makedirs(folder)
+    for number in range(300):
+        stage(f"m/{number}", 1)
+    for name in ("one", "two", "set/three"):
+        stage(name, 1000)
+    run = Run("--high 1P --low 1T --interval 1ms -v --ignore *.log --ignore notes", "sleep", "100")
+    wait_until(lambda: "running" in run.log())
+
+    paths, numbers = ["stage/one", "stage/two", "stage/set"], itertools.count()
+    for pause in (0, 0.0002):
+        deadline = time.monotonic() + 2
+        while time.monotonic() < deadline:
+            number = next(numbers)
+            mover, target = number % 3, f"{folders[number % 4]}/{number}.{'log' if number % 5 < 2 else 'fits'}"
+            if mover == 1:
+                os.link(paths[mover], target)
+                os.remove(paths[mover])
+            else:
+                os.rename(paths[mover], target)
+            paths[mover] = target
+            if pause:
+                time.sleep(pause)
+
+    run.cancel()
+    counted = [path for path in paths if "notes" not in path and not path.endswith(".log")]
+    assert run.reported("produced") == 0 and run.reported("drained") == 0
+    assert run.reported("final backlog") == 300 + 1000 * len(counted)
+
+
+@case
+def a_file_whose_one_counted_name_keeps_moving_never_leaves_the_backlog():
+    folders = ["stage/a", "stage/m/deep", "stage/z"]
+    for folder in folders:
+        os.makedirs(folder)
+    for number in range(300):
+        stage(f"m/{number}.log", 1)
+    path = "stage/moving"
+    os.link("stage/m/150.log", path)
+    stage("moving", 900)
+    run = Run("--high 800 --low 500 --interval 1ms -v --ignore *.log", "true")
+    wait_until(lambda: "paused" in run.log())
+
+    numbers = itertools.count()
+    for pause in (0, 0.0002):
+        deadline = time.monotonic() + 2
+        while time.monotonic() < deadline:
+            number = next(numbers)
+            target = f"{folders[number % 3]}/moved-{number}"
+            os.rename(path, target)
+            path = target
+            if pause:
+                time.sleep(pause)
+
+    run.cancel()
+    assert all("paused: backlog 900 B" in line for line in run.log().splitlines() if "filling" in line)
+
+
+@case
+def a_pause_ends_while_logs_keep_growing():
+    for number in range(20_000):
+        stage(f"{number}.log", 1 << 30)
+    stage("old", 2000)
+    run = Run("--high 1000 --low 500 --interval 1ms --ignore *.log", "true")
+    wait_until(lambda: "paused" in run.log())
+
+    # Writes that alternate between two files each take a place in inotify's queue.
+    with open("stage/0.log", "ab", buffering=0) as one, open("stage/1.log", "ab", buffering=0) as other:
+        deadline = time.monotonic() + 30
+        os.remove("stage/old")
+        while "running" not in run.log():
+            assert time.monotonic() < deadline, "timed out"
+            for file in (one, other) * 1000:
+                file.write(b"x")
+
+    assert run.wait() == 0 and run.reported("peak backlog") == 2000
+    assert run.reported("produced") == 0 and run.reported("drained") == 2000
