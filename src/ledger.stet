@@ -106,6 +106,11 @@ pub fn Ledger.record(edit self, scan: Scan) -> Flow {
     covers(scan.files, inode, file) or (not scan.is_complete and not scan.files.has(inode))
   }
 
+  spec only_ignored_files_grew = every inode, file in scan.files {
+    file.is_ignored
+      or (covers(old @files, inode, file) and (old @files).get(inode)?.is_ignored == false)
+  }
+
   spec gained = bytes_gained(old @files, scan.files.entry_list())
   spec lost = bytes_lost(old @files, scan.files.entry_list())
   spec missing = bytes_unseen((old @files).entry_list(), scan)
@@ -123,6 +128,12 @@ pub fn Ledger.record(edit self, scan: Scan) -> Flow {
   claim result.produced == gained
   claim result.drained == lost + if scan.is_complete { missing } else { 0 }
 
+  // However large the ignored files are or grow, they give no reason for a pause.
+  claim if only_ignored_files_grew { result.produced == 0 and @backlog <= old @backlog }
+
+  // Even after an incomplete scan, the backlog has all of each file that isn't ignored.
+  claim every _, file in scan.files { file.is_ignored or @backlog >= file.size }
+
   // Every byte is accounted for.
   claim if scan.is_complete { @backlog == scan.total_size() }
   claim @backlog == old @backlog + result.produced - result.drained + reclassified
@@ -138,6 +149,7 @@ pub fn Ledger.record(edit self, scan: Scan) -> Flow {
   var flow = Flow {}
   for inode, later in scan.files {
     invariant if nothing_was_added { flow.produced == 0 }
+    invariant if only_ignored_files_grew { flow.produced == 0 and @backlog <= old @backlog }
     invariant if nothing_was_removed { flow.drained == 0 }
     invariant flow.produced + bytes_gained(old @files, _rest.entry_list()) == gained
     invariant flow.drained + bytes_lost(old @files, _rest.entry_list()) == lost
@@ -173,21 +185,26 @@ pub fn Ledger.record(edit self, scan: Scan) -> Flow {
     spec merged = @files.entry_list()
     prove @backlog == merged.sum(entry => entry.value.counted_size())
     @files.retain((inode, _) => scan.files.has(inode))
+    prove every key: Inode { @files.get(key) == scan.files.get(key) }
+    prove @files == scan.files
     remaining = total_size(@files)
     prove remaining == @files.entry_list().sum(entry => entry.value.counted_size())
     prove remaining
       == merged.filter(entry => scan.files.has(entry.key)).sum(entry => entry.value.counted_size())
-    prove remaining
-      == merged.sum(entry => if scan.files.has(entry.key) { entry.value.counted_size() } else { 0 })
-    prove @backlog - remaining == bytes_unseen(merged, scan)
+    proof seen_or_unseen(merged, scan)
     flow.drained += @backlog - remaining
-    prove @files == scan.files
     proof permutation_of_equal_maps(@files, scan.files)
     prove remaining == scan.total_size()
     @backlog = remaining
   }
 
   flow
+}
+
+proof fn seen_or_unseen(known: Entries, scan: Scan) {
+  claim known.sum(entry => entry.value.counted_size())
+    == known.filter(entry => scan.files.has(entry.key)).sum(entry => entry.value.counted_size())
+      + bytes_unseen(known, scan)
 }
 
 fn total_size(files: Map<Inode, Sighting>) -> ByteCount {

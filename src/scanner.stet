@@ -31,6 +31,15 @@ pub fn Scanner.open(top: Path, unfinished: [Pattern] = [], ignored: [Pattern] = 
 
 // `known` has what earlier scans saw, which saves opening the files that haven't changed.
 pub fn Scanner.scan(edit self, known: Map<Inode, Sighting>) -> Scan {
+  // Only a complete scan takes a file out of the backlog for being ignored.
+  claim if succeeds and not result.is_complete and not @ignored.is_empty() {
+    every inode, file in result.files {
+      if file.is_ignored and known.get(inode) is some(earlier) and is_same_file(earlier, file) {
+        earlier.is_ignored
+      }
+    }
+  }
+
   top = io.Folder.open_to_read(@top)
   var search = Search { top, known, unfinished: @unfinished, ignored: @ignored }
   is_complete = search.run(edit @arrivals) catch e {
