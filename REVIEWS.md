@@ -79,3 +79,95 @@ README.md or NOTES.md names each of these gaps. Each was seen, and could hurt a 
 
 Not tried: a network disk, one with no birth times, a terminal, and files or processes of another
 user.
+
+## 2027-01-07, a second look at the same code (486b0d9)
+
+Three more bugs were found, by running the built program on ext4 with 4 cores. This review looked
+mostly at what a pause does to the converter, at terminals, and at slow scans.
+
+### 1. A pause makes a script with job control skip ahead, and publish a file that's cut short
+
+    cat > job.sh <<'END'
+    set -m
+    sh -c 'for i in $(seq 400); do head -c 1000 /dev/zero; sleep 0.01; done' > stage/a.part
+    echo "step ended with $?"; mv stage/a.part stage/a.fits; stat -c 'published %s' stage/a.fits
+    END
+    mkdir stage
+    for w in $(seq 6); do timeout 40 sh -c 'while :; do :; done' & done  # a busy machine
+    (sleep .3; for i in $(seq 10); do truncate -s 20M stage/x; sleep .5; rm stage/x; sleep .5; done) &
+    backpause --folder stage --high 10M --low 5M bash job.sh </dev/null  # with no terminal
+
+**Right:** `step ended with 0` and `published 400000`. A pause should only delay the converter. That's
+the answer under the same load without the wrapper, and with the wrapper but without `set -m`.
+
+**Seen,** in four runs of five: `step ended with 147`, and `published 31000`, or up to 46000. The
+script took the pause for the end of its step, and gave the file its finished name while it was still
+being written, so a carrier could have taken a tenth of it. The wrapper gave no warning, and exited
+with 0. With `timeout 100 bash job.sh` as the converter it was five runs of five.
+
+On an idle machine, ten runs were right. But it happened there too, within 100 pauses at
+`--interval 10ms`, to such a script under `sh -c 'timeout …'`.
+
+### 2. A converter under `script` is left stopped after a pause
+
+    mkdir stage; (sleep 1; rm stage/a) &
+    backpause --folder stage --high 10M --low 5M \
+      script -qec 'truncate -s 6M stage/a; sleep 2; seq 100000; touch finished' /dev/null </dev/null
+
+`script` (util-linux 2.38.1) is a common way to log a program, or to give it a terminal.
+
+**Right:** the run ends in a few seconds, and `finished` is made. By rule 5, the converter is resumed
+once usage is below the low mark.
+
+**Seen,** in every run: the log's last line was `running: backlog 0 B`, but `script` was stopped (`T`
+in `ps`), and the work never finished. It stayed so until the run was canceled, after 70 s in the
+longest try, with no warning. That run's report had `time lost: 0.76 s of 72.00 s`, against rule 6.
+A command that prints nothing does finish its work, but the run still never ends.
+
+### 3. A steady converter overshoots when scans are slow
+
+Stage a million empty files in 1,000 subfolders, and run eight `while :; do :; done` loops, so that a
+scan takes about 11 s. Then:
+
+    backpause --folder stage --high 290M --low 20M -v python3 -c '
+    import os, time
+    f = open("stage/out.fits", "w")
+    while True: time.sleep(0.1); f.truncate(os.fstat(f.fileno()).st_size + (1 << 20))'
+
+**Right:** no overshoot. The rate is even and has been measured, and the marks are over twice as far
+apart as one scan's writes. README.md says that a steady converter stays under the high mark, and
+that the lookahead reaches *beyond* the next scan. Rule 4 asks for room for the writes still to come.
+
+**Seen:** overshoots of 31 and 34 MiB in two runs of four, and of 25 MiB in one of six runs with high
+marks from 300M to 400M. In the worst, one scan gave `projected 289.9 MiB`, and the file had 324 MiB
+when the next one paused it. On an idle machine, with scans of 4 to 5 s, 15 runs had no overshoot.
+
+### For the owner to decide
+The docs name each of these, at least in part. Each was seen, and could hurt a user.
+- **A converter that touches the terminal hangs,** while the log says `running` and the report has no
+  time lost. It happened with a password prompt (Python's `getpass`, where the password was echoed),
+  with `stty`, with `bash -m`, and with a plain `echo` after `stty tostop`. NOTES.md only says that
+  the converter gets no input.
+- **A failed scan can hold the converter for good, with nothing left to drain.** It happened when the
+  carrier removed the emptied staging folder, which the converter would have made again; when 210,000
+  empty folders used up inotify's watches; and when the converter made a folder that it would have
+  made readable a second later. The reason is logged once. The warning after a minute never comes,
+  and `--give-up` doesn't apply.
+- **One large arrival halves the converter's speed for a whole window.** A 20 MiB file that stayed
+  for 1 s under `--high 10M` gave 119 pauses and 31 s lost, nearly all at `backlog 0 B`.
+- **Files that the wrapper can't open can be missing from the totals.** Ten write-only files of 1 MB,
+  each made just after the last was removed, gave `produced: 1000000` and `drained: 0`, with no
+  warning, on a disk that keeps birth times.
+
+### Tried, with nothing wrong
+- In a real terminal, during a pause: Ctrl-C, also into `tee`; Ctrl-Z and then `fg`, `bg`, `kill` or
+  a hangup; `kill -9` of the job; and closing the terminal, with and without `disown`.
+- About 370,000 renames and exchanges of whole folders with odd names, some leaving a link behind, on
+  ext4 and tmpfs, with and without patterns. None counted as production or drainage.
+- Arguments that look like options or aren't UTF-8. The converter's signal state, limits, descriptors
+  and environment, which only loses its `STET_` variables.
+- Closed streams, a log on a full disk, an ignored SIGCHLD, and a converter under `strace` or `flock`.
+- 50 s of scans at `--interval 1ms` over pieces that come and go, with no growth in memory.
+
+Not tried: a network disk, one with no birth times, and processes of another user. Unreadable files
+and folders were tried as root with no capabilities.
