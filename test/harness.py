@@ -76,6 +76,11 @@ def stage(name, size):
         file.truncate(size)
 
 
+def write(path, text):
+    with open(path, "w") as file:
+        file.write(text)
+
+
 def read_pid(name):
     path = f"{name}.pid"
     wait_until(lambda: os.path.exists(path) and os.path.getsize(path) > 0)
