@@ -89,3 +89,135 @@ test "a cancel reaches every stray before any is continued" {
   start_family().cancel(:term)
   expect sent_to_strays() == [(30, :term), (20, :term), (20, :cont), (30, :cont)]
 }
+
+// The rest runs drawn families on a model of the kernel, in which a signal takes time to act.
+
+type Lag = Int where 0 <= it <= 20  // in milliseconds
+type Lags = List<Lag> where 1 <= it.size <= 2
+
+data Relative {
+  parent: u8,  // picks the helper or an earlier relative
+  has_own_group: Bool,
+  lags: Lags,  // how long each of its threads takes to stop
+}
+
+type Relatives = List<Relative> where it.size <= 6
+
+data ModelProcess { parent: Int, group: Int, lags: Lags, stop_sent_at: Int? = none }
+
+type Kernel {
+  processes: Map<Int, ModelProcess> = Map(),
+  now: Int = 0,
+  main_group: Int,
+  group_signals_seen: Size = 0,
+  has_shown_a_stop: Bool = false,  // to a parent that was able to act on it
+}
+
+fn Kernel.new(relatives: [Relative], main_group: Int) -> Kernel {
+  var kernel = Kernel { main_group }
+  for index, relative in relatives {
+    choice = Int(relative.parent) % (index + 1)
+
+    // Pids wrap around, so a child's needn't be above its parent's.
+    (pid, parent) = (99 - index, if choice == index { 10 } else { 99 - choice })
+    inherited = kernel.processes.get(parent)?.group else main_group
+    group = if relative.has_own_group { pid } else { inherited }
+    kernel.processes[pid] = ModelProcess { parent, group, lags: relative.lags }
+  }
+
+  kernel.update()
+  kernel
+}
+
+fn Kernel.is_thread_stopped(self, process: ModelProcess, lag: Lag) -> Bool {
+  process.stop_sent_at is some(time) and @now >= time + lag
+}
+
+fn Kernel.is_stopped(self, pid: Int) -> Bool {
+  process = @processes.get(pid) else panic("no such process")
+  process.lags.all(lag => @is_thread_stopped(process, lag))
+}
+
+fn Kernel.deliver(edit self, pid: Int, signal: unix.SignalKind) {
+  edit process = @processes.get(pid) else panic("no such process")
+  if signal is :stop { process.stop_sent_at = process.stop_sent_at else @now }
+  if signal is :cont { process.stop_sent_at = none }
+}
+
+// Delivers what's been sent to the group, looks for the harm, and writes /proc.
+fn Kernel.update(edit self) {
+  for signal in Exec.signals[replace(edit @group_signals_seen, Exec.signals.size)..] {
+    for pid in @processes.keys() {
+      if @processes.get(pid)?.group == @main_group { @deliver(pid, signal) }
+    }
+  }
+
+  for pid, process in @processes {
+    if @is_stopped(pid) and process.parent != 10 and not @is_stopped(process.parent) {
+      @has_shown_a_stop = true
+    }
+
+    for thread, lag in process.lags {
+      state = if @is_thread_stopped(process, lag) { "T" } else if thread == 0 { "R" } else { "S" }
+      line = "{pid} (x) {state} {process.parent} {process.group} {"0 ".repeat(16)}77 0\n"
+      Fs.write_file("/proc/{pid}/task/{pid + 1000 * thread}/stat", line)
+      if thread == 0 { Fs.write_file("/proc/{pid}/stat", line) }
+    }
+  }
+}
+
+fn Kernel.pass(edit self, milliseconds: Int) {
+  @update()
+  for _ in 0..milliseconds {
+    @now += 1
+    @update()
+  }
+}
+
+Kernel is ProcessControl {
+  fn signal_exact(
+    edit self,
+    pid: Int,
+    _start_time: Int,
+    what: unix.SignalKind,
+  ) -> ProcessControl.signal_exact {
+    @update()
+    @deliver(pid, what)
+    @update()
+    :done
+  }
+
+  forward signal, signal_group, wait_for_exit, set_resource_limit, nice, set_affinity, lock_memory
+  forward umask
+}
+
+Kernel is Timer {
+  fn sleep(edit self, time: Duration) -> Timer.sleep {
+    @pass(time.ms())
+    Timer.sleep(time)
+  }
+
+  forward block_core
+}
+
+fn start_on_kernel(relatives: [Relative]) -> (Converter, Kernel) {
+  Fs.files["/proc/1/stat"] = []
+  Exec.register("convert", Script { steps: [:sleep(1h)] })
+  var family = Converter.start(exec.any_program("convert"))
+  family.root = 10
+  kernel = Kernel.new(relatives, family.group)
+  (family, kernel)
+}
+
+test "a pause stops every process, and no parent can ever see its child stopped" (
+  relatives: Relatives,
+) {
+  var (family, kernel) = start_on_kernel(relatives)
+  with ProcessControl, Timer = edit kernel { family.pause() }
+  kernel.pass(20)
+  expect kernel.processes.keys().all(pid => kernel.is_stopped(pid))
+  with ProcessControl, Timer = edit kernel { family.resume() }
+  kernel.pass(20)
+  expect not kernel.processes.keys().any(pid => kernel.is_stopped(pid))
+  expect not kernel.has_shown_a_stop
+}

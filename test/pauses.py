@@ -1,11 +1,14 @@
 #!/usr/bin/env python3
 """Checks that a pause only delays real programs, even those that watch for a child's stop."""
 import os
+import random
+import shlex
+import subprocess
 import sys
 
 sys.dont_write_bytecode = True
 sys.path.insert(0, os.path.dirname(os.path.abspath(__file__)))
-from harness import case, check, write
+from harness import Run, case, check, stage, wait_until, write
 
 MARKS = "--high 1000 --low 500"
 
@@ -22,3 +25,46 @@ def a_script_with_job_control_doesnt_take_a_pause_for_the_end_of_its_step():
     script = "for w in 1 2 3 4 5 6; do timeout 2 sh -c 'while :; do :; done' & done; timeout 9 bash job.sh; wait"
     check(f"{MARKS} --interval 5ms --lookahead 1h", "sh", "-c", script,
           exit_code=0, output="step ended with 0\npublished 100\n", logs="paused: ")
+
+
+WATCHER = """if True:
+    import os, sys, threading
+    child = os.spawnlp(os.P_NOWAIT, "sh", "sh", "-c", sys.argv[1])
+    threading.Thread(target=lambda: os._exit(os.waitpid(child, os.WUNTRACED)[1] != 0)).start()"""
+
+# Each runs the shell command that follows it, and fails if that fails or if it takes a stop for the end.
+PARENTS = [
+    ["sh", "-c", 'sh -c "$0"; exit $?'],
+    ["bash", "-c", 'set -m; sh -c "$0"; exit $?'],
+    ["timeout", "100", "sh", "-c"],
+    ["setsid", "--wait", "sh", "-c"],
+    [sys.executable, "-c", WATCHER],
+]
+
+
+@case
+def any_chain_of_parents_ends_as_it_would_with_no_pauses():
+    draw = random.Random(1)
+    chains = [[parent] + draw.choices(PARENTS, k=2) for parent in PARENTS * 2]
+
+    # Sharing one core with a busy loop makes them slow to act on a signal, and spares the other scripts.
+    on_one_core = ["taskset", "--cpu-list", str(max(os.sched_getaffinity(0)))]
+    busy = subprocess.Popen([*on_one_core, "timeout", "200", "sh", "-c", "while :; do :; done"])
+    try:
+        for number, chain in enumerate(chains):
+            command = f"touch {number}.started; until [ -e {number}.finish ]; do sleep 0.01; done"
+            for parent in chain:
+                command = shlex.join([*parent, command])
+            print(*[os.path.basename(parent[0]) for parent in chain], flush=True)
+            run = Run(f"{MARKS} --interval 1ms --lookahead 0s --window 1ms", *on_one_core, "sh", "-c", command)
+            wait_until(lambda: os.path.exists(f"{number}.started"))
+            for _ in range(10):
+                for size, state in ((1001, "paused"), (0, "running")):
+                    stage("a", size)
+                    wait_until(lambda: run.log().rsplit("backpause: ", 1)[1].startswith(state))
+
+            write(f"{number}.finish", "")
+            assert run.wait() == 0
+    finally:
+        busy.terminate()
+        busy.wait()
