@@ -26,6 +26,7 @@
    however slow it is.
 8. However large an ignored file is or grows, it never causes a pause or keeps one from ending.
 9. Every file that isn't ignored counts in the backlog in full.
+10. A pause only delays the converter: its scripts don't skip ahead.
 
 ## Other rules
 - A file that's moved into the folder is production, and one that's moved out is drainage, unless
@@ -48,6 +49,8 @@
 - SIGSTOP, SIGTTIN and SIGTTOU stop only the wrapper, and the converter runs on unwatched. In a
   terminal's background, start it after `trap '' TTIN TTOU`.
 - A canceled converter isn't paused again, but the scans go on, and count toward the report.
+- A pause waits up to 1 s in all for parents to stop. Then rule 4 comes before rule 10, and their
+  children are stopped anyway.
 - A converter that someone else continues during a pause is stopped again at the next scan.
 - The run lasts until every process that the converter started has ended, even a daemon.
 - If the wrapper can't signal the converter, it kills it, reports, and exits with 125. If the

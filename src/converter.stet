@@ -1,11 +1,15 @@
 // The command that fills the staging folder, along with every process that it starts.
 //
-// Most of those are in its process group, which takes one signal. The rest are *strays*, such as a
-// command under `timeout`, `setsid` or `mpirun`, and are found in /proc.
+// They're found in /proc. Most are in its process group, and the rest are *strays*, such as a
+// command under `timeout`, `setsid` or `mpirun`.
 import exec
+import io
 import system
 import unix
 import ./processes
+
+// How long a pause waits for parents to stop. After that, it matters more to stop the writers.
+const max_wait = 1s
 
 pub type Converter {
   child: exec.Child,
@@ -59,34 +63,55 @@ fn process_table() -> List<processes.Entry> {
   processes.list() catch e { fail CannotSignal { reason: e.reason } }
 }
 
-// SIGSTOP can't be caught or ignored, as SIGTSTP can. Parents are stopped first and continued last,
-// so that a shell with job control never sees its job stop.
+// SIGSTOP can't be caught or ignored, as SIGTSTP can. A shell with job control would take its job's
+// stop for its end, so no process is stopped until its parent has been seen to stop.
 pub fn Converter.pause(self) {
   claim before Exec.signal(_, kind, is_to_group) { kind is :stop and is_to_group }
   claim before ProcessControl.signal_exact(_, _, kind) { kind is :stop }
   claim if succeeds { Exec.signal called }
 
-  @signal_group(:stop)
+  deadline = Clock.monotonic() + max_wait
 
-  // A stray may start another before it stops, so this looks again until there are no new ones.
-  var stopped = Set<Int>()
+  // A process may start another before it stops, so this looks again until there are no new ones.
+  var signaled = Set<Int>()
   loop {
-    count = stopped.size
-    for stray in @strays() {
-      if not stopped.has(stray.pid) and signal_stray(stray, :stop) { stopped.add(stray.pid) }
+    count = signaled.size
+    for process in @family() {
+      if process.activity is :stopped or signaled.has(process.pid) { continue }
+      if signaled.has(process.parent) {
+        wait_until(deadline, () => processes.has_halted(process.parent))
+      }
+
+      if signal_one(process, :stop) { signaled.add(process.pid) }
     }
 
-    if stopped.size == count { return }
+    if signaled.size == count { break }
   }
+
+  // This is for any that /proc didn't show.
+  @signal_group(:stop)
 }
 
+// Parents are continued last. SIGCONT takes effect as it's sent, so none finds its child stopped.
 pub fn Converter.resume(self) {
   claim before Exec.signal(_, kind, is_to_group) { kind is :cont and is_to_group }
   claim before ProcessControl.signal_exact(_, _, kind) { kind is :cont }
   claim if succeeds { Exec.signal called }
 
-  for stray in reverse @strays() { signal_stray(stray, :cont) }
+  for process in reverse @family() {
+    // The group's signal is enough for one that has no parent in the family.
+    if process.parent != @root or process.group != @group { signal_one(process, :cont) }
+  }
+
   @signal_group(:cont)
+}
+
+fn wait_until(deadline: MonotonicTime, is_done: fn() -> Bool fails io.Error) {
+  while Clock.monotonic() < deadline {
+    is_over = is_done() catch e { fail CannotSignal { reason: e.reason } }
+    if is_over { return }
+    _ = Timer.sleep(1ms)
+  }
 }
 
 // Passes `signal` on, and lets the converter act on it.
@@ -96,17 +121,18 @@ pub fn Converter.cancel(self, signal: unix.SignalKind) {
 
   // A stopped process only acts on a signal once it's continued. In this order, it can't get back
   // to work between the two.
-  strays = @strays()
+  strays = @family().filter(process => process.group != @group)
   @signal_group(signal)
-  for stray in strays { signal_stray(stray, signal) }
+  for stray in strays { signal_one(stray, signal) }
   @resume()
 }
 
 pub fn Converter.kill(self) { _ = exec.stop(@child, :kill, 0s) }
 
-fn Converter.strays(self) -> List<processes.Entry> {
+// Returns all of its processes, with each parent ahead of its children.
+fn Converter.family(self) -> List<processes.Entry> {
   root = @root else return []
-  processes.descendants(process_table(), root).filter(entry => entry.group != @group)
+  processes.descendants(process_table(), root)
 }
 
 fn Converter.signal_group(self, signal: unix.SignalKind) {
@@ -118,8 +144,8 @@ fn Converter.signal_group(self, signal: unix.SignalKind) {
 
 // Returns false if the process has exited or has become another user's. A signal to a group passes
 // over such members too.
-fn signal_stray(stray: processes.Entry, signal: unix.SignalKind) -> ignorable Bool {
-  match ProcessControl.signal_exact(stray.pid, stray.start_time, signal) {
+fn signal_one(process: processes.Entry, signal: unix.SignalKind) -> ignorable Bool {
+  match ProcessControl.signal_exact(process.pid, process.start_time, signal) {
     :done => true
     :failed(:missing | :denied) => false
     :failed(reason) => fail CannotSignal { reason }

@@ -1,4 +1,6 @@
 import exec { FakeExec, FakeStreams, Script, Scripts }
+import io
+import sim
 import system { FakeDisk }
 import unix { FakeProcess, FakeTerminal }
 
@@ -25,16 +27,29 @@ fn start_family() -> Converter {
   family
 }
 
-fn sent_to_strays() -> List<(Int, unix.SignalKind)> {
+fn sent_singly() -> List<(Int, unix.SignalKind)> {
   ProcessControl.signal_exact.calls.map(call => (call.args.pid, call.args.what))
 }
 
-test "strays are stopped parents first, and continued parents last" {
+test "processes are stopped parents first, and continued parents last" {
   family = start_family()
   family.pause()
   family.resume()
-  expect sent_to_strays() == [(30, :stop), (20, :stop), (20, :cont), (30, :cont)]
+  expect sent_singly() == [(40, :stop), (30, :stop), (20, :stop), (20, :cont), (30, :cont)]
   expect Exec.signals == [:stop, :cont]
+}
+
+test "parents that never stop only hold up a pause for a second in all" {
+  sim.set_max_delay(0ms)
+  family = start_family()
+  for pid in [40, 30] {
+    Fs.files["/proc/{pid}/task/{pid}/stat"] = io.read("/proc/{pid}/stat")
+  }
+
+  started = Clock.monotonic()
+  family.pause()
+  expect Clock.monotonic() - started == 1s
+  expect sent_singly() == [(40, :stop), (30, :stop), (20, :stop)] and Exec.signals == [:stop]
 }
 
 // Stands for a stray that starts another just before its signal arrives.
@@ -58,14 +73,14 @@ Spawner is ProcessControl {
 test "a stray that's started during a pause is stopped too" {
   family = start_family()
   with ProcessControl = Spawner {} { family.pause() }
-  expect sent_to_strays().map(sent => sent.0) == [30, 20, 21, 22, 23]
+  expect sent_singly().map(sent => sent.0) == [40, 30, 20, 21, 22, 23]
 }
 
 test "a stray that has exited or is another user's doesn't keep the rest from being signaled" {
   family = start_family()
   ProcessControl.signal_exact.answer_next(:failed(each(:missing, :denied)))
   family.resume()
-  expect sent_to_strays() == [(20, :cont), (30, :cont)] and Exec.signals == [:cont]
+  expect sent_singly() == [(20, :cont), (30, :cont)] and Exec.signals == [:cont]
 }
 
 test "a signal that can't be sent isn't taken for a pause" {
@@ -87,7 +102,7 @@ test "a group that has just ended is no failure" {
 
 test "a cancel reaches every stray before any is continued" {
   start_family().cancel(:term)
-  expect sent_to_strays() == [(30, :term), (20, :term), (20, :cont), (30, :cont)]
+  expect sent_singly() == [(30, :term), (20, :term), (20, :cont), (30, :cont)]
 }
 
 // The rest runs drawn families on a model of the kernel, in which a signal takes time to act.

@@ -1,24 +1,54 @@
 // Reads the machine's table of processes from /proc.
 import io
+import system
 
 // With its `start_time`, a pid names one process even after the number has been reused.
-pub data Entry { pid: Int, parent: Int, group: Int, start_time: Int }
+pub data Entry { pid: Int, parent: Int, group: Int, start_time: Int, activity: Activity }
 
-pub fn list() -> List<Entry> {
+// A blocked process is in a wait that a signal doesn't interrupt, or is held by a debugger.
+pub type Activity = running | asleep | blocked | stopped | ended
+
+table activity_of(letter: u8) -> Activity {
+  'R'        => :running
+  'S'        => :asleep
+  'T'        => :stopped
+  'Z' or 'X' => :ended
+  else       => :blocked
+}
+
+pub fn list() -> List<Entry> { entries_in("/proc") }
+
+// Whether a process that's been sent SIGSTOP is past running any more of its own code. A blocked
+// thread stops as soon as it's released.
+pub fn has_halted(pid: Int) -> Bool {
+  threads = entries_in("/proc/{pid}/task") catch e {
+    if is_out_of_sight(e.reason) { [] } else { fail e }
+  }
+
+  not threads.any(thread => thread.activity is :running | :asleep)
+}
+
+fn entries_in(folder: Path) -> List<Entry> {
   var entries = List<Entry>()
-  for name in io.list_names("/proc") {
+  for name in io.list_names(folder) {
     pid = name.parse_digits(10) else continue
-    stat = io.read("/proc/{pid}/stat") catch e {
-      // It has exited, which can be ESRCH midway through the read, or it's hidden from this user.
-      if e.reason is :missing | :other | :denied { continue }
-      fail e
-    }
-
-    if parse_stat(pid, stat) is some(entry) { entries.push(entry) }
+    if read_entry(folder, pid) is some(entry) { entries.push(entry) }
   }
 
   entries
 }
+
+fn read_entry(folder: Path, pid: Int) -> Entry? {
+  stat = io.read("{folder}/{pid}/stat") catch e {
+    if is_out_of_sight(e.reason) { return none }
+    fail e
+  }
+
+  parse_stat(pid, stat)
+}
+
+// It has exited, which can be ESRCH midway through a read, or it's hidden from this user.
+fn is_out_of_sight(reason: system.FsError) -> Bool { reason is :missing | :other | :denied }
 
 // Returns none for a process that's being torn down, whose line may be empty.
 fn parse_stat(pid: Int, stat: [u8]) -> Entry? {
@@ -30,6 +60,7 @@ fn parse_stat(pid: Int, stat: [u8]) -> Entry? {
     parent: try fields.get(1)?.to_int(),
     group: try fields.get(2)?.to_int(),
     start_time: try fields.get(19)?.to_int(),
+    activity: activity_of(try fields.first()?.first()),
   }
 }
 

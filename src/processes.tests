@@ -7,11 +7,18 @@ test "the table has each process, whatever its name"
   Fs.files["/proc/71/stat"] = []
   Fs.files["/proc/72/gone"] = []
   Fs.files["/proc/meminfo"] = []
-  expect list() == [Entry { pid: 70, parent: 60, group: 65, start_time: 9876 }]
+  expect list() == [Entry { pid: 70, parent: 60, group: 65, start_time: 9876, activity: :running }]
 }
 
 fn pids_below(root: Int, pids_and_parents: [(Int, Int)]) -> List<Int> {
-  entries = pids_and_parents.map(((pid, parent)) => Entry { pid, parent, group: 1, start_time: 0 })
+  entries = pids_and_parents.map(((pid, parent)) => Entry {
+    pid,
+    parent,
+    group: 1,
+    start_time: 0,
+    activity: :asleep,
+  })
+
   descendants(entries, root).map(entry => entry.pid)
 }
 
