@@ -27,6 +27,14 @@ def a_script_with_job_control_doesnt_take_a_pause_for_the_end_of_its_step():
           exit_code=0, output="step ended with 0\npublished 100\n", logs="paused: ")
 
 
+@case
+def a_converter_under_script_carries_on_after_a_pause():
+    command = "printf 0123456789 > stage/a.fits; sleep 1; seq 100000; echo finished > result"
+    check(f"{MARKS} --interval 50ms --lookahead 1h --window 200ms",
+          "sh", "-c", f"script -qec '{command}' /dev/null > /dev/null; cat result",
+          exit_code=0, output="finished\n", logs="paused: backlog 10 B")
+
+
 WATCHER = """if True:
     import os, sys, threading
     child = os.spawnlp(os.P_NOWAIT, "sh", "sh", "-c", sys.argv[1])
