@@ -114,11 +114,20 @@ data Relative {
   parent: u8,  // picks the helper or an earlier relative
   has_own_group: Bool,
   lags: Lags,  // how long each of its threads takes to stop
+  echo: Lag?,  // how soon it stops itself, as `script` does, once it can read that a child stopped
 }
 
 type Relatives = List<Relative> where it.size <= 6
 
-data ModelProcess { parent: Int, group: Int, lags: Lags, stop_sent_at: Int? = none }
+data ModelProcess {
+  parent: Int,
+  group: Int,
+  lags: Lags,
+  echo: Lag?,
+  stop_sent_at: Int? = none,
+  has_news: Bool = false,  // of the stop of a child
+  echo_due: Int? = none,
+}
 
 type Kernel {
   processes: Map<Int, ModelProcess> = Map(),
@@ -137,7 +146,7 @@ fn Kernel.new(relatives: [Relative], main_group: Int) -> Kernel {
     (pid, parent) = (99 - index, if choice == index { 10 } else { 99 - choice })
     inherited = kernel.processes.get(parent)?.group else main_group
     group = if relative.has_own_group { pid } else { inherited }
-    kernel.processes[pid] = ModelProcess { parent, group, lags: relative.lags }
+    kernel.processes[pid] = ModelProcess { parent, group, lags: relative.lags, echo: relative.echo }
   }
 
   kernel.update()
@@ -157,6 +166,9 @@ fn Kernel.deliver(edit self, pid: Int, signal: unix.SignalKind) {
   edit process = @processes.get(pid) else panic("no such process")
   if signal is :stop { process.stop_sent_at = process.stop_sent_at else @now }
   if signal is :cont { process.stop_sent_at = none }
+  if signal is :cont and process.echo is some(lag) and replace(edit process.has_news, false) {
+    process.echo_due = @now + lag
+  }
 }
 
 // Delivers what's been sent to the group, looks for the harm, and writes /proc.
@@ -167,14 +179,28 @@ fn Kernel.update(edit self) {
     }
   }
 
-  for pid, process in @processes {
-    if @is_stopped(pid) and process.parent != 10 and not @is_stopped(process.parent) {
-      @has_shown_a_stop = true
+  for _, edit process in @processes {
+    if process.echo_due is some(time) and @now >= time {
+      process.stop_sent_at = @now - (process.lags.max() else 0)
+      process.echo_due = none
     }
+  }
 
+  for pid in @processes.keys() {
+    parent = @processes.get(pid)?.parent else panic("no such process")
+    if @is_stopped(pid) and parent != 10 {
+      if not @is_stopped(parent) { @has_shown_a_stop = true }
+      if edit @processes.get(parent) is some(listener) { listener.has_news = true }
+    }
+  }
+
+  for pid, process in @processes {
+    is_busy = process.stop_sent_at is not none or process.echo_due is not none
+    blocked = if process.echo is none { 0 } else { 1 << 16 }  // SIGCHLD, which it reads for itself
+    rest = "{process.parent} {process.group} {"0 ".repeat(16)}77 {"0 ".repeat(9)}{blocked} 0 0\n"
     for thread, lag in process.lags {
-      state = if @is_thread_stopped(process, lag) { "T" } else if thread == 0 { "R" } else { "S" }
-      line = "{pid} (x) {state} {process.parent} {process.group} {"0 ".repeat(16)}77 0\n"
+      awake = if thread == 0 and is_busy { "R" } else { "S" }
+      line = "{pid} (x) {if @is_thread_stopped(process, lag) { "T" } else { awake }} {rest}"
       Fs.write_file("/proc/{pid}/task/{pid + 1000 * thread}/stat", line)
       if thread == 0 { Fs.write_file("/proc/{pid}/stat", line) }
     }
@@ -224,7 +250,7 @@ fn start_on_kernel(relatives: [Relative]) -> (Converter, Kernel) {
   (family, kernel)
 }
 
-test "a pause stops every process, and no parent can ever see its child stopped" (
+test "a pause stops every process, none stays stopped, and no parent can see its child stopped" (
   relatives: Relatives,
 ) {
   var (family, kernel) = start_on_kernel(relatives)

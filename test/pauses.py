@@ -1,5 +1,6 @@
 #!/usr/bin/env python3
 """Checks that a pause only delays real programs, even those that watch for a child's stop."""
+import itertools
 import os
 import random
 import shlex
@@ -47,13 +48,14 @@ PARENTS = [
     ["timeout", "100", "sh", "-c"],
     ["setsid", "--wait", "sh", "-c"],
     [sys.executable, "-c", WATCHER],
+    ["sh", "-c", 'SHELL=/bin/sh exec script -qec "$0" /dev/null'],
 ]
 
 
 @case
 def any_chain_of_parents_ends_as_it_would_with_no_pauses():
     draw = random.Random(1)
-    chains = [[parent] + draw.choices(PARENTS, k=2) for parent in PARENTS * 2]
+    chains = [[*pair, draw.choice(PARENTS)] for pair in itertools.product(PARENTS, repeat=2)]
 
     # Sharing one core with a busy loop makes them slow to act on a signal, and spares the other scripts.
     on_one_core = ["taskset", "--cpu-list", str(max(os.sched_getaffinity(0)))]
@@ -63,10 +65,10 @@ def any_chain_of_parents_ends_as_it_would_with_no_pauses():
             command = f"touch {number}.started; until [ -e {number}.finish ]; do sleep 0.01; done"
             for parent in chain:
                 command = shlex.join([*parent, command])
-            print(*[os.path.basename(parent[0]) for parent in chain], flush=True)
+            print("parents:", *map(PARENTS.index, chain), flush=True)
             run = Run(f"{MARKS} --interval 1ms --lookahead 0s --window 1ms", *on_one_core, "sh", "-c", command)
             wait_until(lambda: os.path.exists(f"{number}.started"))
-            for _ in range(10):
+            for _ in range(4):
                 for size, state in ((1001, "paused"), (0, "running")):
                     stage("a", size)
                     wait_until(lambda: run.log().rsplit("backpause: ", 1)[1].startswith(state))
@@ -76,3 +78,17 @@ def any_chain_of_parents_ends_as_it_would_with_no_pauses():
     finally:
         busy.terminate()
         busy.wait()
+
+
+@case
+def a_parent_that_stops_itself_long_after_the_pause_is_continued_too():
+    parent = """if True:
+        import os, signal, time
+        signal.pthread_sigmask(signal.SIG_BLOCK, [signal.SIGCHLD])
+        child = os.spawnlp(os.P_NOWAIT, "sh", "sh", "-c", "printf 0123456789 > stage/a.fits; exec sleep 100")
+        assert signal.sigwaitinfo([signal.SIGCHLD]).si_code == os.CLD_STOPPED
+        time.sleep(1.5)
+        for _ in range(2):
+            os.kill(os.getpid(), signal.SIGSTOP)
+        os.kill(child, signal.SIGKILL)"""
+    check(f"{MARKS} --lookahead 1h --window 200ms", sys.executable, "-c", parent, exit_code=0, logs="in 1 pause")
