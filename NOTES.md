@@ -1,6 +1,9 @@
 # Notes
 
 ## Open questions
+- **Should the wrapper end a run in which `script` has missed its command's exit?** That's a fault
+  in `script` which any stop can bring on (see README.md), and no signal mends it. Ending the run
+  would lose the command's exit code, so for now it goes on until it's canceled.
 - **Is a rename to or from an ignored name drainage or production?** It's neither, by rule 1, though
   the backlog changes by the file's size. The same goes for adding or removing a hard link. So the
   report's totals needn't add up to the change in the backlog, and the projection can't foresee a
@@ -26,7 +29,8 @@
    however slow it is.
 8. However large an ignored file is or grows, it never causes a pause or keeps one from ending.
 9. Every file that isn't ignored counts in the backlog in full.
-10. A pause only delays the converter: its scripts don't skip ahead.
+10. A pause only delays the converter: its scripts don't skip ahead, and nothing that the pause
+    stopped is left stopped once it ends.
 
 ## Other rules
 - A file that's moved into the folder is production, and one that's moved out is drainage, unless
@@ -50,7 +54,10 @@
   terminal's background, start it after `trap '' TTIN TTOU`.
 - A canceled converter isn't paused again, but the scans go on, and count toward the report.
 - A pause waits up to 1 s in all for parents to stop. Then rule 4 comes before rule 10, and their
-  children are stopped anyway.
+  children are stopped anyway. A resume waits as long for parents like `script` to stop themselves,
+  and there are no scans meanwhile. A shell with job control can see one that does so later.
+- A resume continues every process of the converter, even one that was stopped before the pause.
+  Some get SIGCONT twice.
 - A converter that someone else continues during a pause is stopped again at the next scan.
 - The run lasts until every process that the converter started has ended, even a daemon.
 - If the wrapper can't signal the converter, it kills it, reports, and exits with 125. If the

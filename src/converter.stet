@@ -8,7 +8,7 @@ import system
 import unix
 import ./processes
 
-// How long a pause waits for parents to stop. After that, it matters more to stop the writers.
+// How long a pause or a resume waits for parents to act on it, while the writers run unwatched.
 const max_wait = 1s
 
 pub type Converter {
@@ -17,6 +17,7 @@ pub type Converter {
   // The runtime's helper process, which starts the child and adopts its orphans. It's none if /proc
   // hides it.
   root: Int?,
+  resumed: List<processes.Entry> = [],  // those that are left of the last pause, parents first
 }
 
 pub type CannotStart = not_a_program | failed(system.FsError)
@@ -93,29 +94,61 @@ pub fn Converter.pause(self) {
 }
 
 // Parents are continued last. SIGCONT takes effect as it's sent, so none finds its child stopped.
-pub fn Converter.resume(self) {
+//
+// But a parent such as `script` still reads that its child had stopped, and stops itself in turn.
+// That's an *echo*, and it has to be over before that one's own parent can look.
+pub fn Converter.resume(edit self) {
   claim before Exec.signal(_, kind, is_to_group) { kind is :cont and is_to_group }
   claim before ProcessControl.signal_exact(_, _, kind) { kind is :cont }
   claim if succeeds { Exec.signal called }
 
-  for process in reverse @family() {
+  deadline = Clock.monotonic() + max_wait
+  @resumed = @family()
+  parents = Set.of(@resumed.map(process => process.parent))
+  for process in reverse @resumed {
+    may_echo = process.reads_sigchld and parents.has(process.pid)
+
     // The group's signal is enough for one that has no parent in the family.
-    if process.parent != @root or process.group != @group { signal_one(process, :cont) }
+    if process.parent == @root and process.group == @group and not may_echo { continue }
+    if signal_one(process, :cont) and may_echo { wait_until(deadline, () => has_settled(process)) }
   }
 
   @signal_group(:cont)
 }
 
-fn wait_until(deadline: MonotonicTime, is_done: fn() -> Bool fails io.Error) {
+// Whether it has gone back to sleep. This continues it if it has stopped instead.
+fn has_settled(process: processes.Entry) -> Bool {
+  activity = process.refreshed()?.activity else :ended
+  if activity is :stopped { return not signal_one(process, :cont) }
+  activity is :asleep | :ended
+}
+
+// An echo may come at any time after a resume. It's taken to be one if a process that was paused
+// is stopped while a child that was paused with it isn't.
+pub fn Converter.end_echoes(edit self) {
+  claim before ProcessControl.signal_exact(_, _, kind) { kind is :cont }
+
+  @resumed = @resumed.filter_map(process => process.refreshed()) catch e {
+    fail CannotSignal { reason: e.reason }
+  }
+
+  active = @resumed.filter(process => process.activity is not :stopped)
+  parents = Set.of(active.map(child => child.parent))
+  for process in reverse @resumed {
+    if process.activity is :stopped and parents.has(process.pid) { signal_one(process, :cont) }
+  }
+}
+
+fn wait_until(deadline: MonotonicTime, is_done: fn() -> Bool fails io.Error | CannotSignal) {
   while Clock.monotonic() < deadline {
-    is_over = is_done() catch e { fail CannotSignal { reason: e.reason } }
+    is_over = is_done() catch io.Error(e) { fail CannotSignal { reason: e.reason } }
     if is_over { return }
     _ = Timer.sleep(1ms)
   }
 }
 
 // Passes `signal` on, and lets the converter act on it.
-pub fn Converter.cancel(self, signal: unix.SignalKind) {
+pub fn Converter.cancel(edit self, signal: unix.SignalKind) {
   claim before Converter.resume(_) { Exec.signal(kind: signal, group: true) called }
   claim if succeeds { Converter.resume called }
 

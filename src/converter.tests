@@ -10,8 +10,9 @@ with Exec, Scripts = FakeExec.new(),
   Process, ProcessControl = FakeProcess.new(),
   Fs, Disk, FileInfo, FileControl = FakeDisk.new()
 
-fn add_process(pid: Int, parent: Int, group: Int) {
-  Fs.files["/proc/{pid}/stat"] = "{pid} (x) S {parent} {group} {"0 ".repeat(16)}77 0\n".bytes
+fn add_process(pid: Int, parent: Int, group: Int, state: Str = "S", start_time: Int = 77) {
+  line = "{pid} (x) {state} {parent} {group} {"0 ".repeat(16)}{start_time} 0\n"
+  Fs.files["/proc/{pid}/stat"] = line.bytes
   ProcessControl.live_pids.push(pid)
 }
 
@@ -32,7 +33,7 @@ fn sent_singly() -> List<(Int, unix.SignalKind)> {
 }
 
 test "processes are stopped parents first, and continued parents last" {
-  family = start_family()
+  var family = start_family()
   family.pause()
   family.resume()
   expect sent_singly() == [(40, :stop), (30, :stop), (20, :stop), (20, :cont), (30, :cont)]
@@ -77,7 +78,7 @@ test "a stray that's started during a pause is stopped too" {
 }
 
 test "a stray that has exited or is another user's doesn't keep the rest from being signaled" {
-  family = start_family()
+  var family = start_family()
   ProcessControl.signal_exact.answer_next(:failed(each(:missing, :denied)))
   family.resume()
   expect sent_singly() == [(20, :cont), (30, :cont)] and Exec.signals == [:cont]
@@ -101,8 +102,21 @@ test "a group that has just ended is no failure" {
 }
 
 test "a cancel reaches every stray before any is continued" {
-  start_family().cancel(:term)
+  var family = start_family()
+  family.cancel(:term)
   expect sent_singly() == [(30, :term), (20, :term), (20, :cont), (30, :cont)]
+}
+
+test "after a pause, a stop is only taken for an echo while a child isn't stopped" {
+  var family = start_family()
+  (was_paused, child_state, start_time) = (each(false, true), each("S", "Z", "T"), each(77, 78))
+  if was_paused { family.resume() }
+  sent = sent_singly()
+  add_process(30, parent: 40, group: 30, state: "T", start_time: start_time)
+  add_process(20, parent: 30, group: 30, state: child_state)
+  family.end_echoes()
+  is_echo = was_paused and child_state != "T" and start_time == 77
+  expect sent_singly()[sent.size..] == if is_echo { [(30, :cont)] } else { [] }
 }
 
 // The rest runs drawn families on a model of the kernel, in which a signal takes time to act.

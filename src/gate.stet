@@ -35,6 +35,8 @@ pub fn Gate.steer(edit self, reading: Reading?, announce: fn(State)) {
     Converter.resume never called and Converter.start never called
   }
 
+  claim if Converter.end_echoes called { old @state is :running and @state is :running }
+
   // What's done to the converter matches the state.
   claim if succeeds and (old self).has_child_if_due() { @has_child_if_due() }
   claim if succeeds and @state is not :running and @child is not none { Converter.pause called }
@@ -54,14 +56,16 @@ pub fn Gate.steer(edit self, reading: Reading?, announce: fn(State)) {
     if @state != previous { announce(@state) }
   } else if previous is not :running {
     announce(@state)
-    if @child is some(child) { child.resume() } else { @child = Converter.start(@command) }
+    if edit @child is some(child) { child.resume() } else { @child = Converter.start(@command) }
+  } else if edit @child is some(child) {
+    child.end_echoes()
   }
 }
 
-pub fn Gate.cancel(self, signal: unix.SignalKind) {
+pub fn Gate.cancel(edit self, signal: unix.SignalKind) {
   claim if @child is not none { Converter.cancel called }
 
-  if @child is some(child) { child.cancel(signal) }
+  if edit @child is some(child) { child.cancel(signal) }
 }
 
 pub fn Gate.kill(self) {

@@ -29,6 +29,7 @@ claim before exec.start(_, start) { start.group == :tree(forever) }
 
 // Nothing gets around the gate to start or continue the converter, apart from a cancel.
 claim never uses Converter.resume except [Gate.steer, Converter.cancel]
+claim never uses Converter.end_echoes except [Gate.steer]
 claim never uses exec.start except [Gate.steer]
 
 claim never uses Exec.signal except [
@@ -41,6 +42,7 @@ claim never uses Exec.signal except [
 claim never uses ProcessControl.signal_exact except [
   Converter.pause,
   Converter.resume,
+  Converter.end_echoes,
   Converter.cancel,
 ]
 

@@ -1,9 +1,18 @@
 // Reads the machine's table of processes from /proc.
 import io
 import system
+import unix
 
 // With its `start_time`, a pid names one process even after the number has been reused.
-pub data Entry { pid: Int, parent: Int, group: Int, start_time: Int, activity: Activity }
+pub data Entry {
+  pid: Int,
+  parent: Int,
+  group: Int,
+  start_time: Int,
+  activity: Activity,
+  // It blocks SIGCHLD and has no handler, so it may read of a child's stop after that has ended.
+  reads_sigchld: Bool = false,
+}
 
 // A blocked process is in a wait that a signal doesn't interrupt, or is held by a debugger.
 pub type Activity = running | asleep | blocked | stopped | ended
@@ -17,6 +26,12 @@ table activity_of(letter: u8) -> Activity {
 }
 
 pub fn list() -> List<Entry> { entries_in("/proc") }
+
+// Returns the same process as it is now, or none if it's gone.
+pub fn Entry.refreshed(self) -> Entry? {
+  entry = try read_entry("/proc", @pid)
+  if entry.start_time == @start_time { entry } else { none }
+}
 
 // Whether a process that's been sent SIGSTOP is past running any more of its own code. A blocked
 // thread stops as soon as it's released.
@@ -61,7 +76,12 @@ fn parse_stat(pid: Int, stat: [u8]) -> Entry? {
     group: try fields.get(2)?.to_int(),
     start_time: try fields.get(19)?.to_int(),
     activity: activity_of(try fields.first()?.first()),
+    reads_sigchld: has_sigchld(fields.get(29)) and not has_sigchld(fields.get(31)),
   }
+}
+
+fn has_sigchld(mask: [u8]?) -> Bool {
+  mask?.to_int() is some(bits) and (bits >> (unix.SignalKind.chld.number - 1)) & 1 == 1
 }
 
 // Returns the processes below `root`, with each parent ahead of its children.

@@ -62,11 +62,13 @@ def any_chain_of_parents_ends_as_it_would_with_no_pauses():
     busy = subprocess.Popen([*on_one_core, "timeout", "200", "sh", "-c", "while :; do :; done"])
     try:
         for number, chain in enumerate(chains):
-            command = f"touch {number}.started; until [ -e {number}.finish ]; do sleep 0.01; done"
+            # The output makes it wait for `script`, which misses an exit that's right after a resume.
+            command = f"touch {number}.started; until [ -e {number}.finish ]; do sleep 0.01; done; seq 30000"
             for parent in chain:
                 command = shlex.join([*parent, command])
             print("parents:", *map(PARENTS.index, chain), flush=True)
-            run = Run(f"{MARKS} --interval 1ms --lookahead 0s --window 1ms", *on_one_core, "sh", "-c", command)
+            options = f"{MARKS} --interval 1ms --lookahead 0s --window 1ms"
+            run = Run(options, *on_one_core, "sh", "-c", f"{command} > /dev/null")
             wait_until(lambda: os.path.exists(f"{number}.started"))
             for _ in range(4):
                 for size, state in ((1001, "paused"), (0, "running")):
@@ -91,4 +93,4 @@ def a_parent_that_stops_itself_long_after_the_pause_is_continued_too():
         for _ in range(2):
             os.kill(os.getpid(), signal.SIGSTOP)
         os.kill(child, signal.SIGKILL)"""
-    check(f"{MARKS} --lookahead 1h --window 200ms", sys.executable, "-c", parent, exit_code=0, logs="in 1 pause")
+    check(f"{MARKS} --lookahead 1h --window 1ms", sys.executable, "-c", parent, exit_code=0, logs="in 1 pause")
