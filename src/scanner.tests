@@ -162,7 +162,8 @@ table Place | prefix: Str {
   in_deep   | "late/deep/"
 }
 
-test "no renames during a scan can hide a file" (moves: List<(Mover, Place)?>) {
+// Stages files of 1, 2 and 3 bytes, and returns the steps that move them.
+fn stage_movers(moves: [(Mover, Place)?]) -> List<Meddling> {
   for folder in ["early", "late/deep"] { io.make_folders(system.any_path("stage/{folder}")) }
   stage("0", 1)
   stage("1", 2)
@@ -177,8 +178,95 @@ test "no renames during a scan can hide a file" (moves: List<(Mover, Place)?>) {
     }
   }
 
-  found = scan_during(steps)
+  steps
+}
+
+test "no renames during a scan can hide a file" (moves: List<(Mover, Place)?>) {
+  found = scan_during(stage_movers(moves))
   expect found.is_complete and found.sizes() == [1, 2, 3]
+}
+
+// Writers that never let the queue empty while anything is watched. Each read takes a millisecond.
+type Flood {
+  overflows_after: Int?,  // this many reads, and from then on no other change gets through
+  watches: Set<Int> = Set(),
+  reads: Int = 0,
+}
+
+Flood is Watch {
+  fn add(edit self, watcher: unix.Watcher, path: Path) -> Watch.add {
+    answer = Watch.add(watcher, path)
+    if answer is :ok(id) { @watches.add(id) }
+    answer
+  }
+
+  fn remove(edit self, watcher: unix.Watcher, id: Int) -> Watch.remove {
+    _ = @watches.swap_remove(id)
+    Watch.remove(watcher, id)
+  }
+
+  fn read(edit self, watcher: unix.Watcher) -> Watch.read {
+    queued = if Watch.read(watcher) is :ok(changes) { changes } else { [] }
+    @reads += 1
+    Timer.block_core(1ms)
+    lost = unix.Change { id: -1, kind: :events_lost }
+    kept = if @overflows_after is some(count) and @reads > count { [lost] } else { queued }
+    id = @watches.keys().first() else return if kept.is_empty() { :timed_out } else { :ok(kept) }
+    :ok(kept + List.filled(20, unix.Change { id, kind: :written, name: "a.log".bytes }))
+  }
+
+  forward open, add_tree, close
+}
+
+// A disk whose clock has coarse ticks, and on which each look at a name takes a millisecond.
+type SlowDisk { tick: Duration where it > 0s }
+
+fn SlowDisk.coarsen(self, file: unix.Metadata) -> unix.Metadata {
+  unix.Metadata { ..file, changed: system.FileTime.of(file.changed.moment().round_down(@tick)) }
+}
+
+SlowDisk is FileInfo {
+  fn stat(self, at: system.At, follow: Bool) -> FileInfo.stat {
+    Timer.block_core(1ms)
+    answer = FileInfo.stat(at, follow)
+    if answer is :ok(file) { :ok(@coarsen(file)) } else { answer }
+  }
+
+  fn stat_of(self, handle: system.OpenFile) -> FileInfo.stat_of {
+    answer = FileInfo.stat_of(handle)
+    if answer is :ok(file) { :ok(@coarsen(file)) } else { answer }
+  }
+
+  forward id_of, read_folder, read_names, open_parent, read_link_in, disk_space
+  forward get_attribute, read_attributes, check_access, has_writer_in, real_path_of, take_cause
+  forward forget_causes, are_new_files_private
+}
+
+type ReadCount = Int where 0 <= it <= 30
+
+test "no flood of writes lets a rename hide a file, or spoils or much delays a later scan" (
+  moves: List<(Mover, Place)?>,
+  overflows_after: ReadCount?,
+) {
+  steps = stage_movers(moves)
+  _ = tasks.sleep(3s)
+  with FileInfo = SlowDisk { tick: each(1us, 10ms, 2s) } {
+    with Watch = Flood { overflows_after } {
+      found = scan_during(steps)
+      if found.is_complete { expect found.sizes() == [1, 2, 3] }
+    }
+
+    _ = tasks.sleep(3s)
+    started = Clock.monotonic()
+    _ = scan_stage()
+    quiet_time = Clock.monotonic() - started
+    with Watch = Flood { overflows_after } {
+      found = scan_stage()
+      expect found.is_complete and found.sizes() == [1, 2, 3]
+    }
+
+    expect Clock.monotonic() - started - quiet_time <= quiet_time * 5
+  }
 }
 
 test "files and folders that vanish midway don't spoil a scan" {

@@ -1,11 +1,37 @@
 #!/usr/bin/env python3
 """Runs the built program while files in the folder are written faster than inotify can report."""
+import contextlib
+import itertools
 import os
+import subprocess
 import sys
+import time
 
 sys.dont_write_bytecode = True
 sys.path.insert(0, os.path.dirname(os.path.abspath(__file__)))
-from harness import case, check, write
+from harness import Run, case, check, stage, wait_until, write
+
+LOGS = "--high 1000 --low 500 --interval 1ms --ignore *.log"
+
+
+@contextlib.contextmanager
+def flood(folder):
+    loop = "while :; do echo a line; done >> $0"
+    logs = [f"{folder}/{number}.log" for number in range(4)]
+    writers = [subprocess.Popen(["timeout", "100", "sh", "-c", loop, log]) for log in logs]
+    try:
+        wait_until(lambda: all(map(os.path.exists, logs)))
+        yield
+    finally:
+        for writer in writers:
+            writer.terminate()
+            writer.wait()
+
+
+def stage_empty_files(folder):
+    os.makedirs(f"stage/{folder}", exist_ok=True)
+    for number in range(20_000):
+        stage(f"{folder}/{number}.fits", 0)
 
 
 @case
@@ -20,3 +46,62 @@ def a_scan_is_complete_while_logs_are_written():
         echo not paused""")
     check("--high 1000 --low 500 --ignore *.log --unfinished *.part --give-up 0s", "sh", "job.sh",
           exit_code=124, logs="stuck: unfinished 2.0 KiB, low mark 500 B")
+
+
+@case
+def a_run_starts_and_its_pause_ends_while_logs_are_written():
+    stage_empty_files(".")
+    stage("old", 2000)
+    with flood("stage"):
+        run = Run(LOGS, "true")
+        wait_until(lambda: "paused" in run.log())
+        os.remove("stage/old")
+        assert run.wait() == 0 and run.reported("drained") == 2000
+
+
+@case
+def a_pause_ends_while_logs_are_written_and_another_folder_is_never_left_alone():
+    stage_empty_files("data")
+    stage("data/old", 2000)
+    run = Run(LOGS, "true")
+    wait_until(lambda: "paused" in run.log())
+    with flood("stage"):
+        os.remove("stage/data/old")
+        for number in range(20_000):
+            os.rename(f"stage/data/{number}.fits", "stage/data/claimed")
+            os.remove("stage/data/claimed")
+            time.sleep(0.001)
+            if "running" in run.log():
+                break
+        else:
+            assert False, "the pause didn't end"
+
+    assert run.wait() == 0 and run.reported("drained") == 2000
+
+
+@case
+def renames_during_a_flood_are_neither_production_nor_drainage():
+    folders = ["stage", "stage/a", "stage/m/deep", "stage/z"]
+    for folder in folders + ["stage/set"]:
+        os.makedirs(folder, exist_ok=True)
+    for number in range(3000):
+        stage(f"m/{number}", 0)
+    for name in ("one", "two", "set/three"):
+        stage(name, 100)
+    run = Run(LOGS, "sleep", "100")
+    wait_until(lambda: "running" in run.log())
+
+    paths, numbers = ["stage/one", "stage/two", "stage/set"], itertools.count()
+    with flood("stage"):
+        for pause in (0, 0.002, 0.03):
+            deadline = time.monotonic() + 1
+            while time.monotonic() < deadline:
+                number = next(numbers)
+                mover, target = number % 3, f"{folders[number % 4]}/moved-{number}"
+                os.rename(paths[mover], target)
+                paths[mover] = target
+                if pause:
+                    time.sleep(pause)
+
+    run.cancel()
+    assert run.reported("produced") == 0 and run.reported("drained") == 0
