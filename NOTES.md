@@ -1,6 +1,10 @@
 # Notes
 
 ## Open questions
+- **What if a large folder is flooded with writes while names in it keep changing too?** Then
+  nothing can tell a removal from a rename, so rules 1 and 2 come before rule 8: scans are
+  incomplete until one or the other lets up. README.md has the figures. Closing this gap needs a
+  watch that leaves writes out, which Stet's runtime doesn't offer.
 - **Should the wrapper end a run in which `script` has missed its command's exit?** That's a fault
   in `script` which any stop can bring on (see README.md), and no signal mends it. Ending the run
   would lose the command's exit code, so for now it goes on until it's canceled.
@@ -16,7 +20,7 @@
 
 ## Rules that must always hold
 1. A renamed file is never counted as new production or as drainage, even if that finishes a piece,
-   or changes whether the file is ignored.
+   or changes whether the file is ignored, and even during a flood of writes.
 2. Once paused for backlog, the converter stays paused until usage, with the unfinished bytes, is
    below the low mark or the run is canceled. Giving up is a cancel.
 3. The wrapper never deletes or alters staged files.
@@ -27,7 +31,8 @@
 6. The report gives the time that the converter lost and the largest overshoot that any scan saw.
 7. The wrapper never gives up on a pause that the carrier could end by taking finished files,
    however slow it is.
-8. However large an ignored file is or grows, it never causes a pause or keeps one from ending.
+8. However large an ignored file is or grows, and however often it's written, it never causes a
+   pause or keeps one from ending. The open question on floods has the one exception.
 9. Every file that isn't ignored counts in the backlog in full.
 10. A pause only delays the converter: its scripts don't skip ahead, and nothing that the pause
     stopped is left stopped once it ends.

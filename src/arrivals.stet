@@ -10,7 +10,10 @@ pub type Arrivals {
   watcher: unix.Watcher,
   folders: Map<Int, Text> = Map(),  // by the id of their watch
   paths: Set<Text> = Set(),
-  pub readonly has_missed_some: Bool = false,
+  pub readonly has_missed_some: Bool = false,  // a watch failed, or the top one ended
+  pub readonly has_overflowed: Bool = false,   // the system has dropped changes
+  started: MonotonicTime? = none,              // when `make_room` was allowed to begin
+  time_reading: Duration = 0s,                 // since then
 }
 
 pub data OutOfWatches {}
@@ -25,8 +28,8 @@ pub OutOfWatches is Shown {
 // Waiting for an empty read wouldn't do, since a busy writer may never allow one.
 const short_read = 15
 
-// Writers that outrun the reads mustn't keep a scan from going on.
-const max_reads_in_a_row = 16
+// Writers mustn't hold up a scan, so reading only gets this many times as long as its other work.
+const max_reading_ratio = 2
 
 pub fn Arrivals.open(top: Path) -> Arrivals {
   match Watch.open() {
@@ -65,15 +68,29 @@ pub fn Arrivals.collect(edit self) -> ignorable Bool {
   }
 }
 
-// Keeps the system's queue from overflowing, which every write in a watched folder adds to.
-pub fn Arrivals.make_room(edit self) {
-  for _ in 0..max_reads_in_a_row {
-    if @collect() { return }
+// Until this is called, and after a `reset`, `make_room` does nothing.
+pub fn Arrivals.start_making_room(edit self) {
+  @started = Clock.monotonic()
+  @time_reading = 0s
+}
+
+// Keeps the system's queue from overflowing, which every write in a watched folder adds to. Returns
+// whether it has emptied the queue.
+pub fn Arrivals.make_room(edit self) -> ignorable Bool {
+  started = @started else return false
+  while not @has_overflowed {
+    now = Clock.monotonic()
+    if @time_reading > (now - started - @time_reading) * max_reading_ratio { break }
+    is_empty = @collect()
+    @time_reading += Clock.monotonic() - now
+    if is_empty { return true }
   }
+
+  false
 }
 
 fn Arrivals.note(edit self, change: unix.Change) {
-  if change.kind is :events_lost { @has_missed_some = true }
+  if change.kind is :events_lost { @has_overflowed = true }
 
   // A change that's left over from an earlier scan has an id that's no longer in use.
   folder = @folders.get(change.id) else return
@@ -86,20 +103,27 @@ fn Arrivals.note(edit self, change: unix.Change) {
   }
 }
 
+pub fn Arrivals.has_paths(self) -> Bool { not @paths.is_empty() }
+
 // Returns the paths that have been collected since the last call.
 pub fn Arrivals.take_paths(edit self) -> Set<Text> { replace(edit @paths, Set()) }
 
-// Stops watching, so that the converter's writes don't fill the queue between scans.
-pub fn Arrivals.reset(edit self) {
+// Stops watching, so that the converter's writes don't fill the queue between scans. Returns
+// whether every path that had arrived by then had been taken.
+pub fn Arrivals.reset(edit self) -> ignorable Bool {
   // The system has already removed the watch of a folder that's gone.
   for id, _ in @folders { _ = Watch.remove(@watcher, id) }
+
+  // Each removal queues a change, and a large tree's overflow the queue. That mustn't be left for
+  // the next scan to find. This ends, since nothing is being watched.
+  while not @collect() {}
+  is_caught_up = @paths.is_empty() and not @has_overflowed
   @folders.clear()
   @paths.clear()
-
-  // Each removal queues a change, and a large tree's overflow the queue. If that were left for the
-  // next scan to find, no scan would be complete again. This ends, since nothing is being watched.
-  while not @collect() {}
   @has_missed_some = false
+  @has_overflowed = false
+  @started = none
+  is_caught_up
 }
 
 pub fn join(folder: Str, name: Str) -> Text {

@@ -38,9 +38,10 @@ fn rename(from: Path, to: Path) {
   main_host().run_function(() => io.rename(from, to, durable: false) catch e { panic("{e}") })
 }
 
-// Makes the next scan incomplete.
+// Makes the next scan incomplete, by ending its watch on the staging folder.
 fn lose_changes() {
-  Watch.read.answer_next(:ok([unix.Change { id: -1, kind: :events_lost }]))
+  Watch.add.answer_next(:ok(7777))
+  Watch.read.answer_next(:ok([unix.Change { id: 7777, kind: :watch_ended }]))
 }
 
 test "the converter gets its arguments, and its output and exit code pass through" {

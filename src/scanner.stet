@@ -3,6 +3,9 @@
 // A walk misses a file that's renamed from a place that it hasn't reached to one that it has
 // passed. So a scan watches each folder that it lists, and afterward examines the names that have
 // arrived, until there are no more. Only then is it complete.
+//
+// The watches report writes too, and a flood of those can crowd out the arrivals. The scan then
+// goes over the tree again, and only lists and watches the folders whose stamps have changed.
 import file_details
 import io
 import system
@@ -11,6 +14,7 @@ import unix
 import ./arrivals { Arrivals, join }
 import ./ledger { Inode, Scan, Sighting, is_same_file }
 import ./patterns { Pattern }
+import ./stamps { Stamp }
 
 // A scan follows arrivals for this long, or for as long as its walks took if that's longer.
 const min_follow_time = 100ms
@@ -67,30 +71,55 @@ type Search {
   files: Map<Inode, Sighting> = Map(),
   piece_of: Map<Inode, Inode> = Map(),
   piece_of_folder: Map<Text, Inode> = Map(),  // by path, for each folder that is or is in a piece
+  listings: Map<Text, Listing> = Map(),       // by path, if the folder's stamp had settled
+  unwatched: Map<Text, Listing> = Map(),      // the listings that are relied on, after a flood
 }
+
+data Listing { stamp: Stamp, subfolders: List<Text> }
 
 // Returns whether the scan is complete.
 fn Search.run(edit self, edit watched: Arrivals) -> Bool {
   started = Clock.monotonic()
+  watched.start_making_room()
 
   // On a network disk, another machine's renames aren't reported. One can't fool both walks.
-  for _ in 0..2 {
-    subfolders = @visit(@top, "", edit watched)
-    @walk(subfolders, edit watched)
-  }
+  for _ in 0..2 { @walk([""], edit watched) }
 
   now = Clock.monotonic()
-  @follow_arrivals(edit watched, deadline: now + max(now - started, min_follow_time))
-}
-
-fn Search.follow_arrivals(edit self, edit watched: Arrivals, deadline: MonotonicTime) -> Bool {
+  deadline = now + max(now - started, min_follow_time)
   loop {
-    is_up_to_date = watched.collect()
-    paths = watched.take_paths()
-    if is_up_to_date and paths.is_empty() { return not watched.has_missed_some }
+    is_up_to_date = @follow_arrivals(edit watched, deadline)
+    if watched.has_missed_some { return false }
+
+    // A flood may never let the queue empty until the watches are gone. The stamps are looked at
+    // last, so that there's one moment at which every folder was as it's been seen.
+    is_caught_up = is_up_to_date or watched.reset()
+    if is_caught_up and @unwatched.all((path, listing) => listing.holds(@top, path)) { return true }
     if Clock.monotonic() >= deadline { return false }
 
-    for path in paths {
+    // This walk doesn't stop to make room, since the longer it takes, the more can change.
+    watched.reset()
+    @listings.retain((path, listing) => listing.holds(@top, path))
+    @unwatched = @listings
+    @walk([""], edit watched)
+  }
+}
+
+fn Listing.holds(self, top: io.Folder, path: Str) -> Bool {
+  // Listing it again finds out whether a failure matters.
+  folder = file_details.metadata_in(top, path) catch _ { none }
+  folder is some(metadata) and Stamp.of(metadata) == @stamp
+}
+
+// Returns true once every arrival has been examined, or false if it can't keep up with the queue.
+fn Search.follow_arrivals(edit self, edit watched: Arrivals, deadline: MonotonicTime) -> Bool {
+  loop {
+    is_up_to_date = watched.collect() or watched.make_room()
+    if watched.has_overflowed { return false }
+    if not watched.has_paths() { return is_up_to_date }
+    if Clock.monotonic() >= deadline { return false }
+
+    for path in watched.take_paths() {
       kind = @examine(@top, "", path) catch e {
         if has_vanished(e.reason) { none } else { fail e }
       }
@@ -102,9 +131,14 @@ fn Search.follow_arrivals(edit self, edit watched: Arrivals, deadline: Monotonic
 
 fn Search.walk(edit self, take pending: List<Text>, edit watched: Arrivals) {
   while pending.pop() is some(path) {
-    subfolders = @visit(@top.subfolder(path), path, edit watched) catch io.Error(e) {
-      if not can_skip(path, e.reason) { fail e }
-      continue
+    subfolders = if @unwatched.get(path) is some(listing) {
+      listing.subfolders
+    } else if path == "" {
+      @visit(@top, path, edit watched)
+    } else {
+      @visit(@top.subfolder(path), path, edit watched) catch io.Error(e) {
+        if can_skip(path, e.reason) { [] } else { fail e }
+      }
     }
 
     pending.append(subfolders)
@@ -121,6 +155,8 @@ fn has_vanished(reason: system.FsError) -> Bool { reason is :missing | :not_fold
 
 // Examines what's directly in a folder, and returns the paths of its subfolders.
 fn Search.visit(edit self, folder: io.Folder, path: Str, edit watched: Arrivals) -> List<Text> {
+  stamp = Stamp.of(file_details.metadata_of(folder))
+  is_settled = stamp.is_settled(Clock.now())
   watched.watch(path)
   is_ignored = @is_ignored(path)
   var subfolders = List<Text>()
@@ -129,6 +165,7 @@ fn Search.visit(edit self, folder: io.Folder, path: Str, edit watched: Arrivals)
     if @examine(folder, path, name, is_ignored) == :folder { subfolders.push(join(path, name)) }
   }
 
+  if is_settled { @listings[path] = Listing { stamp, subfolders } }
   subfolders
 }
 

@@ -191,12 +191,14 @@ type Flood {
   overflows_after: Int?,  // this many reads, and from then on no other change gets through
   watches: Set<Int> = Set(),
   reads: Int = 0,
+  is_drained: Bool = true,
 }
 
 Flood is Watch {
   fn add(edit self, watcher: unix.Watcher, path: Path) -> Watch.add {
     answer = Watch.add(watcher, path)
     if answer is :ok(id) { @watches.add(id) }
+    @is_drained = false
     answer
   }
 
@@ -207,6 +209,7 @@ Flood is Watch {
 
   fn read(edit self, watcher: unix.Watcher) -> Watch.read {
     queued = if Watch.read(watcher) is :ok(changes) { changes } else { [] }
+    if replace(edit @is_drained, @watches.is_empty()) { return :timed_out }
     @reads += 1
     Timer.block_core(1ms)
     lost = unix.Change { id: -1, kind: :events_lost }
@@ -301,12 +304,27 @@ test "one rename by another machine can't hide a file" with Watch = DeafWatch {}
   expect scan_during(List.filled(each(0..12), Meddling.wait) + [step]).sizes() == [1, 2]
 }
 
-test "a scan during which changes were lost is incomplete, and the next one isn't" {
-  stage("a", 1)
+test "while changes are lost, a scan is incomplete until the disk's clock has passed the last one"
+    with Watch = Flood { overflows_after: 0 } {
+  stage("0", 1)
   var scanner = open_scanner()
-  Watch.emit(-1, :events_lost, false, 0, [])
-  expect not scanner.scan(Map()).is_complete
-  expect scanner.scan(Map()).is_complete
+  with FileInfo = SlowDisk { tick: 2s } {
+    meddle(:rename("0", "1"))
+    expect not scanner.scan(Map()).is_complete
+    _ = tasks.sleep(2s)
+    expect scanner.scan(Map()).is_complete
+  }
+}
+
+test "after changes were lost, a file can't hide in a folder that's no longer watched" {
+  io.make_folders("stage/quiet")
+  stage("busy/0", 1)
+  _ = tasks.sleep(3s)
+  count = each(0..20)
+  steps = List.filled_by(count, i => Meddling.rename("busy/{i}", "busy/{i + 1}"))
+  report_next(:events_lost)
+  found = scan_during(steps + [:rename("busy/{count}", "quiet/a")])
+  expect found.is_complete and found.sizes() == [1]
 }
 
 // Has the next read report `count` of this change, for the watch whose id is 77.
@@ -316,8 +334,9 @@ fn report_next(kind: unix.ChangeKind, name: Str = "", count: Size = 1) {
 
 test "a scan isn't complete until it has read the whole queue" {
   stage("a", 1)
+  Watch.add.answer_next(:ok(77))
   for _ in 0..10 { report_next(:written, "a", count: 100) }
-  report_next(:events_lost)
+  report_next(:watch_ended)
   expect not scan_stage().is_complete
 }
 
@@ -596,7 +615,8 @@ test "an incomplete scan doesn't show that a counted file has become ignored" {
   stage("c.fits", 4)
   known = scan_ignoring().files
   io.rename("stage/a.fits", "stage/a.log")
-  report_next(:events_lost)
+  Watch.add.answer_next(:ok(77))
+  report_next(:watch_ended)
   expect scan_ignoring(known: known).sizes() == [2, 4]
   next = scan_ignoring(known: known)
   expect next.sizes() == [1, 2, 4] and next.counted_sizes() == [4]
