@@ -822,6 +822,22 @@ test "a log doesn't make a piece of a folder, or wake a leftover, and may become
   })
 }
 
+fn make_unreadable(path: Path) {
+  main_host().run_function(() => file_details.chmod(path, 0) catch e { panic("{e}") })
+}
+
+test "an ignored folder that can't be read doesn't keep a run from starting, or hold it" {
+  with_tool(() => {
+    stage("notes/old", 2000)
+    is_from_start = each(true, false)
+    if is_from_start { make_unreadable("stage/notes") }
+    process = start_run(2.75s, "--ignore notes")
+    make_unreadable("stage/notes")
+    expect process.wait_for_exit(3s) == 0 and Exec.signals.is_empty()
+    expect process.stderr().contains("in 0 pauses") and not process.stderr().contains("can't")
+  })
+}
+
 test "a pattern to ignore is refused just as one for unfinished files is" {
   with_tool(() => {
     Exec.register("convert", Script {})

@@ -71,6 +71,20 @@ def a_new_file_in_a_logs_inode_is_production():
 
 
 @case
+def a_path_that_is_too_long_to_watch_below_an_ignored_folder_is_passed_over():
+    script = ("p=stage/notes; for i in $(seq 25); do p=$p/$(printf %0200d 0); done; "
+              "mkdir -p $p; sleep 0.5; rm -r stage/notes; echo done")
+    check(f"{LOGS} --ignore notes", "sh", "-c", script, exit_code=0, output="done\n", logs="in 0 pauses")
+
+
+@case
+def a_move_into_an_ignored_folder_that_can_be_read_isnt_drainage():
+    script = "mv stage/a.fits stage/notes/old/; sleep 0.2; rm stage/b.fits; sleep 0.2; echo done"
+    check(f"{LOGS} --ignore notes", "sh", "-c", script, files={"a.fits": 10, "b.fits": 3, "notes/old/.keep": 0},
+          exit_code=0, output="done\n", logs="drained: 3 bytes (3 B)")
+
+
+@case
 def a_storm_of_renames_to_and_from_ignored_names_is_neither_production_nor_drainage():
     folders = ["stage/a", "stage/m/notes", "stage/notes", "stage/z"]
     for folder in folders + ["stage/set"]:
