@@ -621,3 +621,68 @@ test "an incomplete scan doesn't show that a counted file has become ignored" {
   next = scan_ignoring(known: known)
   expect next.sizes() == [1, 2, 4] and next.counted_sizes() == [4]
 }
+
+table Obstacle | mode: u16 {
+  nothing      | 0o700
+  unreadable   | 0
+  unsearchable | 0o400
+  unlistable   | 0o100
+  unwatchable  | 0o700
+}
+
+data Subfolder {
+  parent: u8,  // picks the staging folder or an earlier subfolder
+  has_ignored_name: Bool,
+  obstacle: Obstacle,
+}
+
+type Subfolders = List<Subfolder> where it.size <= 6
+type WatchCount = Int where 1 <= it <= 7
+
+data PickyWatch {}
+
+PickyWatch is Watch {
+  fn add(self, watcher: unix.Watcher, path: Path) -> Watch.add {
+    if path.display().contains("unwatchable") {
+      :failed(:invalid)
+    } else {
+      Watch.add(watcher, path)
+    }
+  }
+
+  forward open, add_tree, remove, read, close
+}
+
+test "only the folders that aren't ignored decide whether a scan works" (
+  subfolders: Subfolders,
+  max_watches: WatchCount?,
+) with Watch = PickyWatch {} {
+  var paths = List<Text>(), counted = List<Int>(), reachable = List<Int>(), is_blocked = false
+  for index, folder in subfolders {
+    parent = paths.get(Int(folder.parent) % (index + 1)) else "."
+    kind = if folder.has_ignored_name { "notes" } else { "data" }
+    obstacle = if folder.obstacle is :nothing { "" } else { folder.obstacle.name }
+    path = "{parent}/{kind}{index}{obstacle}"
+    paths.push(path)
+    stage("{path[2..]}/file", index)
+    if not path.contains("un") { reachable.push(index) }
+    if not path.contains("notes") {
+      counted.push(index)
+      if folder.obstacle is not :nothing { is_blocked = true }
+    }
+  }
+
+  io.make_folders("stage")
+  for index, folder in reverse subfolders {
+    file_details.chmod(system.any_path("stage/{paths[index]}"), folder.obstacle.mode)
+  }
+
+  Fs.max_watches = max_watches
+  found = scan_ignoring(["notes*"]) catch _ {
+    expect is_blocked or (max_watches is some(limit) and counted.size + 1 > limit)
+    return
+  }
+
+  expect not is_blocked and found.is_complete and found.counted_sizes() == counted
+  if max_watches is none { expect found.sizes() == reachable }
+}
