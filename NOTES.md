@@ -8,19 +8,11 @@
 - **Should the wrapper end a run in which `script` has missed its command's exit?** That's a fault
   in `script` which any stop can bring on (see README.md), and no signal mends it. Ending the run
   would lose the command's exit code, so for now it goes on until it's canceled.
-- **Is a rename to or from an ignored name drainage or production?** It's neither, by rule 1, though
-  the backlog changes by the file's size. The same goes for adding or removing a hard link. So the
-  report's totals needn't add up to the change in the backlog, and the projection can't foresee a
-  file that's written under an ignored name and then renamed.
-- **What if such a file also changes size between the same two scans?** That may have happened while
-  it was ignored, so it's in neither total. The backlog has its full size if it's no longer ignored.
-- **May an ignored folder be unreadable?** No: it's scanned and watched like any other, since rule 1
-  needs the files in it to be known. So it can fail a scan, and endless renames in it can leave one
-  incomplete.
 
 ## Rules that must always hold
-1. A renamed file is never counted as new production or as drainage, even if that finishes a piece,
-   or changes whether the file is ignored, and even during a flood of writes.
+1. A file that's renamed within what can be scanned is never counted as new production or as
+   drainage, even if that finishes a piece or changes whether the file is ignored, and even during a
+   flood of writes.
 2. Once paused for backlog, the converter stays paused until usage, with the unfinished bytes, is
    below the low mark or the run is canceled. Giving up is a cancel.
 3. The wrapper never deletes or alters staged files.
@@ -40,6 +32,9 @@
 ## Other rules
 - A file that's moved into the folder is production, and one that's moved out is drainage, unless
   it's ignored there.
+- Adding or removing a hard link that changes whether a file is ignored is in neither total, as
+  such a rename is, and nor is a change of size between the same two scans. So the report's totals
+  needn't add up to the change in the backlog.
 - A file counts by its length, and not by the blocks that it takes up. One with several hard links
   counts once. Links below the folder aren't followed, but other disks mounted there are counted.
 - A file that shrinks, or is replaced by a rename, is drainage, unless it's ignored. A file that
@@ -48,10 +43,13 @@
   scan can't be told from a rename. The backlog is still right, but both totals and rates are low.
 - The converter isn't started until a scan is complete. If the folder is then over the high mark,
   that's a pause: it lasts until the low mark, and counts toward the time lost and the overshoot.
-- A scan fails if the folder or a subfolder can't be read, apart from a lost+found at the top, or
-  can't be watched: inotify has too few watches, its path is over about 4,000 bytes, or it has just
-  been replaced by a link that leads outside. Until the first complete scan, that ends the run with
-  125. Later it *holds* the converter until a scan works, which needn't be below the low mark.
+- A scan fails if the folder, or a subfolder that isn't ignored, can't be read, apart from a
+  lost+found at the top, or can't be watched: inotify has too few watches, its path is over about
+  4,000 bytes, or it has just been replaced by a link that leads outside. Until the first complete
+  scan, that ends the run with 125. Later it *holds* the converter until a scan works, which needn't
+  be below the low mark.
+- An ignored name that can't even be looked at, such as a dead mount, is passed over too, and
+  nothing is logged for either. Endless renames in an ignored folder can leave a scan incomplete.
 - Ctrl-Z holds the converter too. Time that it's held counts as lost, and as a pause.
 - Signals are read between scans. Of those that come together, a cancel wins, and then SIGCONT. If
   the converter has ended by then, the run ends with its exit code.

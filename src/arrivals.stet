@@ -9,8 +9,9 @@ pub type Arrivals {
   top: Path,
   watcher: unix.Watcher,
   folders: Map<Int, Text> = Map(),  // by the id of their watch
+  spare: Set<Int> = Set(),          // the ids of the ignored folders' watches
   paths: Set<Text> = Set(),
-  pub readonly has_missed_some: Bool = false,  // a watch failed, or the top one ended
+  pub readonly has_missed_some: Bool = false,  // a watch or a read has gone wrong
   pub readonly has_overflowed: Bool = false,   // the system has dropped changes
   started: MonotonicTime? = none,              // when `make_room` was allowed to begin
   time_reading: Duration = 0s,                 // since then
@@ -38,25 +39,47 @@ pub fn Arrivals.open(top: Path) -> Arrivals {
   }
 }
 
-// Call this before the folder is listed, so that no name can arrive unseen between the two.
-pub fn Arrivals.watch(edit self, folder: Str) {
+// Call this before the folder is listed, so that no name can arrive unseen between the two. If
+// there are no more watches, a folder that isn't ignored takes one from a folder that is.
+pub fn Arrivals.watch(edit self, folder: Str, is_ignored: Bool) {
   path = if folder == "" { @top } else { @top.inside(folder) else panic("it came from a listing") }
-  match Watch.add(@watcher, path) {
-    :ok(id) => @folders[id] = folder
-    :failed(:full) => fail OutOfWatches {}
-    :failed(reason) => {
-      // The folder may still be there, since a rename above `top` also makes its path go missing.
-      @has_missed_some = true
-      fail io.error(path, reason)
+  loop {
+    match Watch.add(@watcher, path) {
+      :ok(id) => {
+        @folders[id] = folder
+
+        // It may have been watched before under another name.
+        if is_ignored { @spare.add(id) } else { _ = @spare.swap_remove(id) }
+        return
+      }
+      :failed(:full) => if is_ignored or not @give_up_spare() { fail OutOfWatches {} }
+      :failed(reason) => {
+        // The folder may still be there, since a rename above `top` also makes its path go missing.
+        if has_vanished(reason) { @has_missed_some = true }
+        fail io.error(path, reason)
+      }
     }
   }
 }
+
+fn Arrivals.give_up_spare(edit self) -> Bool {
+  if @spare.is_empty() { return false }
+  id = @spare.key_at(0)
+  _ = Watch.remove(@watcher, id)
+  @spare.swap_remove(id)
+}
+
+// Whether a name that was just listed has since been removed, renamed or replaced.
+pub fn has_vanished(reason: system.FsError) -> Bool { reason is :missing | :not_folder | :link }
 
 // Reads from the system's queue, without waiting. Returns whether that has emptied it.
 pub fn Arrivals.collect(edit self) -> ignorable Bool {
   // A read that finds changes returns them before it can be canceled. A time limit in place of this
   // race could run out before the read was tried, and a full queue would pass for an empty one.
   (answer, _) = tasks.race(() => Watch.read(@watcher), () => tasks.sleep(0s))
+
+  // A failure isn't the fault of the folder that's being listed, which a scan may pass over.
+  if answer is :failed(_) | :malformed { @has_missed_some = true }
   match answer {
     :ok(changes) => {
       for change in changes { @note(change) }
@@ -119,6 +142,7 @@ pub fn Arrivals.reset(edit self) -> ignorable Bool {
   while not @collect() {}
   is_caught_up = @paths.is_empty() and not @has_overflowed
   @folders.clear()
+  @spare.clear()
   @paths.clear()
   @has_missed_some = false
   @has_overflowed = false

@@ -6,12 +6,14 @@
 //
 // The watches report writes too, and a flood of those can crowd out the arrivals. The scan then
 // goes over the tree again, and only lists and watches the folders whose stamps have changed.
+//
+// Whatever is ignored, and can't be read or watched, is passed over.
 import file_details
 import io
 import system
 import tasks
 import unix
-import ./arrivals { Arrivals, join }
+import ./arrivals { Arrivals, has_vanished, join }
 import ./ledger { Inode, Scan, Sighting, is_same_file }
 import ./patterns { Pattern }
 import ./stamps { Stamp }
@@ -136,8 +138,9 @@ fn Search.walk(edit self, take pending: List<Text>, edit watched: Arrivals) {
     } else if path == "" {
       @visit(@top, path, edit watched)
     } else {
-      @visit(@top.subfolder(path), path, edit watched) catch io.Error(e) {
-        if can_skip(path, e.reason) { [] } else { fail e }
+      @visit(@top.subfolder(path), path, edit watched) catch e {
+        if @is_ignored(path) or (e is io.Error(error) and can_skip(path, error.reason)) { continue }
+        fail e
       }
     }
 
@@ -150,15 +153,12 @@ fn can_skip(folder: Str, reason: system.FsError) -> Bool {
   has_vanished(reason) or (folder == "lost+found" and reason is :denied)
 }
 
-// Whether a name that was just listed has since been removed, renamed or replaced.
-fn has_vanished(reason: system.FsError) -> Bool { reason is :missing | :not_folder | :link }
-
 // Examines what's directly in a folder, and returns the paths of its subfolders.
 fn Search.visit(edit self, folder: io.Folder, path: Str, edit watched: Arrivals) -> List<Text> {
   stamp = Stamp.of(file_details.metadata_of(folder))
   is_settled = stamp.is_settled(Clock.now())
-  watched.watch(path)
   is_ignored = @is_ignored(path)
+  watched.watch(path, is_ignored)
   var subfolders = List<Text>()
   for index, name in list_names(folder, edit watched) {
     if index % names_between_reads == 0 { watched.make_room() }
@@ -186,8 +186,8 @@ fn list_names(folder: io.Folder, edit watched: Arrivals) -> List<Text> {
   }
 }
 
-// Records the entry if it's a regular file. Returns its kind, or none if it has vanished. `path` is
-// the folder's.
+// Records the entry if it's a regular file. Returns its kind, or none if it has vanished or is
+// passed over. `path` is the folder's.
 fn Search.examine(
   edit self,
   folder: io.Folder,
@@ -195,7 +195,11 @@ fn Search.examine(
   name: Str,
   is_folder_ignored: Bool = false,
 ) -> system.FileKind? {
-  metadata = try file_details.metadata_in(folder, name)
+  found = file_details.metadata_in(folder, name) catch e {
+    if is_folder_ignored or @is_ignored(name) { none } else { fail e }
+  }
+
+  metadata = try found
   inode = Inode { device: metadata.device, number: metadata.inode }
   piece = if @unfinished.is_empty() { none } else { @piece_at(join(path, name), inode) }
   if metadata.kind is :folder and piece is some(id) { @piece_of_folder[join(path, name)] = id }

@@ -622,6 +622,21 @@ test "an incomplete scan doesn't show that a counted file has become ignored" {
   expect next.sizes() == [1, 2, 4] and next.counted_sizes() == [4]
 }
 
+test "a name that arrives in an ignored folder and can't be examined is passed over" {
+  stage("notes/x", 1)
+  file_details.chmod("stage/notes", 0)
+  Watch.add.answer_next(:ok(77))
+  report_next(:moved_here, "notes/x")
+  expect scan_ignoring().is_complete
+}
+
+test "a scan isn't complete if the queue couldn't be read while it was in an ignored folder" {
+  stage("notes/x", 1)
+  Watch.read.answer_next(:timed_out)
+  Watch.read.answer_next(each(:failed(:other), :malformed))
+  expect not scan_ignoring().is_complete
+}
+
 table Obstacle | mode: u16 {
   nothing      | 0o700
   unreadable   | 0
