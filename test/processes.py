@@ -11,7 +11,7 @@ import time
 
 sys.dont_write_bytecode = True
 sys.path.insert(0, os.path.dirname(os.path.abspath(__file__)))
-from harness import PROGRAM, Run, case, process_state, read_pid, stage, wait_until
+from harness import PROGRAM, Run, case, check, process_state, read_pid, stage, wait_until
 
 MARKS = "--high 1000 --low 500 --interval 20ms --lookahead 0s"
 
@@ -188,3 +188,28 @@ def a_wrapper_that_fails_leaves_nothing_paused():
     resource.prlimit(run.process.pid, resource.RLIMIT_NOFILE, (3, 3))
     assert run.wait() == 125 and "can't signal" in run.log()
     wait_until(lambda: are_gone(family))
+
+
+FIND_WRAPPER = "wrapper=$(cut -d ' ' -f 4 /proc/$PPID/stat); "
+
+
+@case
+def a_warning_goes_to_the_first_process_alone():
+    script = "trap 'echo warned' USR1; kill -USR1 $wrapper; sleep 1; echo \"sleep ended with $?\""
+    check("--high 1000 --low 500", "sh", "-c", FIND_WRAPPER + script,
+          exit_code=0, output="warned\nsleep ended with 0\n", logs="in 0 pauses")
+
+
+@case
+def there_is_a_report_if_a_warning_kills_the_converter():
+    script = "printf abc > stage/a.fits; kill -USR2 $wrapper; exec sleep 5"
+    check("--high 1000 --low 500", "sh", "-c", FIND_WRAPPER + script,
+          exit_code=140, logs="final backlog: 3 bytes (3 B)")
+
+
+@case
+def the_converter_is_still_watched_after_a_warning():
+    script = ("trap '' ALRM XCPU; kill -ALRM $wrapper; kill -XCPU $wrapper; "
+              "head -c 2000 /dev/zero > stage/a.part; sleep 3; echo not paused")
+    check("--high 1000 --low 500 --unfinished *.part --give-up 300ms", "sh", "-c", FIND_WRAPPER + script,
+          exit_code=124, logs="gave up")
