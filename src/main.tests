@@ -388,6 +388,59 @@ test "the wrapper only stops itself if no signal that has come asks for anything
   })
 }
 
+type Phase = waiting_to_start | running | paused | held | suspended | canceled
+
+table Notice | signal: unix.SignalKind {
+  usr1       | :usr1
+  usr2       | :usr2
+  alarm      | :alrm
+  cpu_time   | :xcpu
+}
+
+// The Bool says whether the signal has a moment to itself, or piles up with the next one.
+type Notices = List<(Notice, Bool)> where it.size <= 5
+
+test "whenever warnings come, they go to the converter's first process and change nothing else" (
+  phase: Phase,
+  notices: Notices,
+) {
+  with_tool(() => {
+    Exec.register("convert", Script { code: 7, steps: [:sleep(8s)], ignores_signals: true })
+    stage("a", if phase is :waiting_to_start { 2000 } else { 0 })
+    process = start_command("{marks} --interval 1s convert")
+    pass(500ms)
+    if phase is :paused { stage("a", 2000) }
+    if phase is :held { rename("stage", "away") }
+    pass(1s)
+    if phase is :suspended { process.signal(:tstp) }
+    if phase is :canceled { process.signal(:term) }
+    for (notice, is_alone) in notices {
+      process.signal(notice.signal)
+      if is_alone { pass(100ms) }
+    }
+
+    expect process.wait_for_exit(2s) is none
+    to_group = Exec.signal.calls.filter(call => call.args.group).map(call => call.args.kind)
+    expect Set.of(to_group) == Set.of(match phase {
+      :waiting_to_start | :running => List<unix.SignalKind>()
+      :paused | :held | :suspended => [:stop]
+      :canceled => [:term, :cont]
+    })
+
+    if phase is :held { rename("away", "stage") }
+    if phase is :suspended { process.signal(:cont) }
+    remove_file("stage/a")
+    expect process.wait_for_exit(2m) == if phase is :canceled { 143 } else { 7 }
+    expect last_line(process).contains("drained: ")
+
+    // The system merges a signal with the same one that's still waiting.
+    sent = Exec.signal.calls.filter(call => not call.args.group).map(call => call.args.kind)
+    due = if phase is :waiting_to_start { [] } else { notices.map(notice => notice.0.signal) }
+    expect Set.of(sent) == Set.of(due) and sent.size <= due.size
+    if notices.all(notice => notice.1) and phase is not :suspended { expect sent == due }
+  })
+}
+
 test "a pause in which nothing drains goes on, with one warning for each stall" {
   with_tool(() => {
     warning = "still paused, and nothing has drained for 60s"
