@@ -53,6 +53,8 @@
 - Ctrl-Z holds the converter too. Time that it's held counts as lost, and as a pause.
 - Signals are read between scans. Of those that come together, a cancel wins, and then SIGCONT. If
   the converter has ended by then, the run ends with its exit code.
+- A warning is passed on even in a cancel's grace period. Like SIGCONT, it brings the next scan
+  forward. Repeats that come together are merged.
 - SIGSTOP, SIGTTIN and SIGTTOU stop only the wrapper, and the converter runs on unwatched. In a
   terminal's background, start it after `trap '' TTIN TTOU`.
 - A canceled converter isn't paused again, but the scans go on, and count toward the report.

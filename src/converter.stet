@@ -7,6 +7,7 @@ import io
 import system
 import unix
 import ./processes
+import ./requests { Warning }
 
 // How long a pause or a resume waits for parents to act on it, while the writers run unwatched.
 const max_wait = 1s
@@ -158,6 +159,14 @@ pub fn Converter.cancel(edit self, signal: unix.SignalKind) {
   @signal_group(signal)
   for stray in strays { signal_one(stray, signal) }
   @resume()
+}
+
+// Passes it on to the first process alone. If that's paused, it acts on it once it's resumed.
+pub fn Converter.warn(self, warning: Warning) {
+  claim before Exec.signal(_, kind, is_to_group) { kind == warning and not is_to_group }
+
+  // This fails if that process has ended or become another user's, and the run goes on.
+  _ = Exec.signal(@child, warning, false)
 }
 
 pub fn Converter.kill(self) { _ = exec.stop(@child, :kill, 0s) }

@@ -4,6 +4,7 @@ import tasks
 import unix
 import ./converter { Converter, Exit }
 import ./policy { Marks, Reading, State }
+import ./requests { Warning }
 
 pub type Gate {
   command: exec.Command,
@@ -64,8 +65,13 @@ pub fn Gate.steer(edit self, reading: Reading?, announce: fn(State)) {
 
 pub fn Gate.cancel(edit self, signal: unix.SignalKind) {
   claim if @child is not none { Converter.cancel called }
+  claim @has_started() == (old self).has_started()
 
   if edit @child is some(child) { child.cancel(signal) }
+}
+
+pub fn Gate.warn(self, warning: Warning) {
+  if @child is some(child) { child.warn(warning) }
 }
 
 pub fn Gate.kill(self) {

@@ -36,6 +36,7 @@ claim never uses Exec.signal except [
   Converter.pause,
   Converter.resume,
   Converter.cancel,
+  Converter.warn,
   Converter.kill,
 ]
 

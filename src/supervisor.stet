@@ -62,7 +62,7 @@ pub fn run(folder: Path, take command: exec.Command, settings: Settings) -> Outc
 
   claim before Gate.new(_, marks) { marks == settings.marks }
   claim before Tally.new(high_mark, _) { high_mark == settings.marks.high }
-  claim before Supervisor.cancel(_, _, grace) { grace == settings.grace }
+  claim before Supervisor.cancel(_, _, grace, _) { grace == settings.grace }
   claim before Supervisor.supervise(supervisor, _) { supervisor.settings == settings }
 
   // No part is replaced by a new one, which would forget a pause or the files that were seen.
@@ -100,13 +100,15 @@ pub fn run(folder: Path, take command: exec.Command, settings: Settings) -> Outc
   }
 
   sockets.receive_signals(requests.signal_kinds, signals => {
-    outcome = supervisor.supervise(signals)
-    supervisor.finish(outcome)
-    outcome
-  }) catch e {
-    if supervisor.gate.has_started() { supervisor.finish(none) }
-    fail e
-  }
+    {
+      outcome = supervisor.supervise(signals)
+      supervisor.finish(outcome, signals)
+      outcome
+    } catch e {
+      if supervisor.gate.has_started() { supervisor.finish(none, signals) }
+      fail e
+    }
+  })
 }
 
 fn Supervisor.supervise(edit self, signals: sockets.SignalQueue) -> Outcome {
@@ -117,7 +119,7 @@ fn Supervisor.supervise(edit self, signals: sockets.SignalQueue) -> Outcome {
   // The run goes on until the converter has ended, a signal asks for a cancel, or it gives up.
   claim if succeeds and result is :ended(status) { Converter.wait returned some(status) }
   claim if succeeds and result is :canceled(signal) {
-    signal is not :cont | :tstp and sockets.SignalQueue.next returned some(signal)
+    requests.is_cancel(signal) and sockets.SignalQueue.next returned some(signal)
   }
 
   // It only gives up if it was asked to, on a pause that taking every finished file wouldn't end.
@@ -139,7 +141,7 @@ fn Supervisor.supervise(edit self, signals: sockets.SignalQueue) -> Outcome {
       or (last Gate.steer(_, reading, _) returned _ and reading is none)
   }
 
-  claim before requests.next(_, wait) {
+  claim before requests.next(_, wait, _) {
     wait == old @settings.interval
       or (wait == 0s and Converter.start never called)
       or (wait == 0s and last Supervisor.is_out_of_patience returned true)
@@ -161,7 +163,7 @@ fn Supervisor.supervise(edit self, signals: sockets.SignalQueue) -> Outcome {
 
       // Even a run that's about to give up looks for what happened during the scan.
       wait = if @is_out_of_patience() { 0s } else { @settings.interval }
-      (exit, received) = tasks.race(() => @gate.wait(), () => requests.next(signals, wait))
+      (exit, received) = tasks.race(() => @gate.wait(), () => @next_request(signals, wait))
       if exit is some(status) { return :ended(status) }
       request = received
     }
@@ -170,6 +172,10 @@ fn Supervisor.supervise(edit self, signals: sockets.SignalQueue) -> Outcome {
     if request is some(:cancel(signal)) { return :canceled(signal) }
     if @is_out_of_patience() { return :gave_up }
   }
+}
+
+fn Supervisor.next_request(self, signals: sockets.SignalQueue, wait: Duration) -> Request? {
+  requests.next(signals, wait, warning => @gate.warn(warning))
 }
 
 fn Supervisor.is_out_of_patience(self) -> Bool {
@@ -183,7 +189,7 @@ fn Supervisor.suspend(edit self, signals: sockets.SignalQueue) -> Request? {
   claim if succeeds and (old @gate).has_child_if_due() { @gate.has_child_if_due() }
   claim if succeeds { result != :suspend and @stuck_since is none }
   claim if succeeds and result is some(:cancel(signal)) {
-    signal is not :cont | :tstp and sockets.SignalQueue.next returned some(signal)
+    requests.is_cancel(signal) and sockets.SignalQueue.next returned some(signal)
   }
 
   @stuck_since = none
@@ -191,7 +197,7 @@ fn Supervisor.suspend(edit self, signals: sockets.SignalQueue) -> Request? {
   @tally.note_state(Clock.monotonic(), is_stopped: true)
 
   // Holding the converter takes a while, in which SIGCONT may have come.
-  if requests.next(signals, 0s) is some(request) and request is not :suspend { return request }
+  if @next_request(signals, 0s) is some(request) and request is not :suspend { return request }
 
   // A container's first process can't stop itself, so it only waits.
   pid = Process.pid()
@@ -200,28 +206,30 @@ fn Supervisor.suspend(edit self, signals: sockets.SignalQueue) -> Request? {
   }
 
   loop {
-    request = requests.next(signals, forever)
-    if request != :suspend { return request }
+    if @next_request(signals, forever) is some(request) and request is not :suspend {
+      return request
+    }
   }
 }
 
 // `outcome` is none if the wrapper itself has failed.
-fn Supervisor.finish(edit self, outcome: Outcome?) {
+fn Supervisor.finish(edit self, outcome: Outcome?, signals: sockets.SignalQueue) {
   // There's always a report, and it comes after one last scan.
   claim if succeeds or outcome is none { Logbook.close called }
   claim before Tally.report(_) { Supervisor.measure called }
   claim before Logbook.close(_, lines) { last Tally.report returned report and lines == report }
+  claim @gate.has_started() == (old @gate).has_started()
 
   @tally.note_state(Clock.monotonic(), is_stopped: false)
   if outcome is none {
     // The report may have to wait for its reader, so this isn't left until the wrapper exits.
     @gate.kill()
   } else if outcome is some(:canceled(signal)) {
-    @cancel(signal, @settings.grace)
+    @cancel(signal, @settings.grace, signals)
     @tally.note_state(Clock.monotonic(), is_stopped: false)
     @log.add("canceled by SIG{signal.name.upper_ascii()}")
   } else if outcome is some(:gave_up) {
-    @cancel(:term, @settings.grace)
+    @cancel(:term, @settings.grace, signals)
     @tally.note_state(Clock.monotonic(), is_stopped: false)
     @log.add("gave up")
   }
@@ -235,10 +243,17 @@ fn Supervisor.finish(edit self, outcome: Outcome?) {
 }
 
 // Passes `signal` on, and kills whatever is still running after `grace`.
-fn Supervisor.cancel(edit self, signal: unix.SignalKind, grace: Span) {
+fn Supervisor.cancel(
+  edit self,
+  signal: unix.SignalKind,
+  grace: Span,
+  signals: sockets.SignalQueue,
+) {
   claim if succeeds and (old @gate).has_started() {
     Converter.wait returned some(_) or Exec.signal(kind: :kill, group: true) called
   }
+
+  claim @gate.has_started() == (old @gate).has_started()
 
   @gate.cancel(signal)
   if not @gate.has_started() { return }
@@ -248,7 +263,9 @@ fn Supervisor.cancel(edit self, signal: unix.SignalKind, grace: Span) {
     // warning if the folder can't be read.
     _ = @measure() catch _ {}
     wait = min(@settings.interval, deadline - Clock.monotonic())
-    (exit, _) = tasks.race(() => @gate.wait(), () => tasks.sleep(wait))
+
+    // Warnings are still passed on, but it's too late for any request.
+    (exit, _) = tasks.race(() => @gate.wait(), () => @next_request(signals, wait))
     if exit is not none { return }
   }
 
@@ -334,7 +351,7 @@ fn Supervisor.step(edit self, signals: sockets.SignalQueue) -> Request? {
     return none
   }
 
-  request = if @gate.has_started() { none } else { requests.next(signals, 0s) }
+  request = if @gate.has_started() { none } else { @next_request(signals, 0s) }
   if request is some(:cancel(_)) { return request }
 
   @scan_failure = none

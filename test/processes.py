@@ -6,6 +6,7 @@ import re
 import resource
 import select
 import signal
+import subprocess
 import sys
 import time
 
@@ -213,3 +214,42 @@ def the_converter_is_still_watched_after_a_warning():
               "head -c 2000 /dev/zero > stage/a.part; sleep 3; echo not paused")
     check("--high 1000 --low 500 --unfinished *.part --give-up 300ms", "sh", "-c", FIND_WRAPPER + script,
           exit_code=124, logs="gave up")
+
+
+@case
+def a_paused_converter_acts_on_a_warning_once_it_is_resumed():
+    run = Run(MARKS, "sh", "-c", "echo $$ > shell.pid; exec sleep 100")
+    shell = [read_pid("shell")]
+    stage("a", 2000)
+    wait_until(lambda: are_stopped(shell))
+    run.process.send_signal(signal.SIGXCPU)
+    time.sleep(0.3)
+    assert are_stopped(shell)
+    os.remove("stage/a")
+    assert run.wait() == 128 + signal.SIGXCPU
+
+
+@case
+def a_warning_is_dropped_once_the_first_process_has_ended():
+    run = Run(MARKS, "sh", "-c", "sleep 100 & echo $! > member.pid; echo $$ > shell.pid")
+    shell, member = read_pid("shell"), read_pid("member")
+    wait_until(lambda: are_gone([shell]))
+    run.process.send_signal(signal.SIGUSR1)
+    time.sleep(0.3)
+    assert are_running([member, run.process.pid])
+    run.cancel()
+
+
+@case
+def a_stream_of_warnings_doesnt_hold_up_a_pause():
+    run = Run(MARKS, "sh", "-c", "trap '' USR1; echo $$ > shell.pid; exec sleep 100")
+    shell = [read_pid("shell")]
+    sender = subprocess.Popen(["timeout", "30", "sh", "-c", f"while kill -USR1 {run.process.pid}; do :; done"])
+    try:
+        time.sleep(0.1)
+        stage("a", 2000)
+        wait_until(lambda: are_stopped(shell))
+    finally:
+        sender.terminate()
+        sender.wait()
+    run.cancel()
