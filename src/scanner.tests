@@ -306,10 +306,14 @@ test "one rename by another machine can't hide a file" with Watch = DeafWatch {}
 
 test "while changes are lost, a scan is incomplete until the disk's clock has passed the last one"
     with Watch = Flood { overflows_after: 0 } {
-  stage("0", 1)
+  folder = each("", "night/", "night/deep/")
+  stage("{folder}0", 1)
+
+  // Only the folder with the rename in it has a stamp that hasn't settled.
+  _ = tasks.sleep(4s)
   var scanner = open_scanner()
   with FileInfo = SlowDisk { tick: 2s } {
-    meddle(:rename("0", "1"))
+    meddle(:rename("{folder}0", "{folder}1"))
     expect not scanner.scan(Map()).is_complete
     _ = tasks.sleep(2s)
     expect scanner.scan(Map()).is_complete
