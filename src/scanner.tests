@@ -13,14 +13,22 @@ fn stage(path: Str, size: Size) { Fs.files["stage/{path}"] = List.filled(size, u
 
 fn Scan.sizes(self) -> List<Int> { @files.map((_, file) => Int(file.size)).sorted() }
 
-fn open_scanner(top: Path = "stage") -> Scanner {
-  // A real read of changes that are already queued returns at once. By default a fake one is late.
-  sim.set_max_delay(0ms)
-  Scanner.open(top)
+fn read_patterns(sources: [Str]) -> List<Pattern> {
+  sources.map(source => Pattern.read(source) else panic("refused"))
 }
 
-fn scan_stage(known: Map<Inode, Sighting> = Map()) -> Scan {
-  var scanner = open_scanner()
+fn open_scanner(top: Path = "stage", unfinished: [Str] = [], ignored: [Str] = []) -> Scanner {
+  // A real read of changes that are already queued returns at once. By default a fake one is late.
+  sim.set_max_delay(0ms)
+  Scanner.open(top, read_patterns(unfinished), read_patterns(ignored))
+}
+
+fn scan_stage(
+  known: Map<Inode, Sighting> = Map(),
+  unfinished: [Str] = [],
+  ignored: [Str] = [],
+) -> Scan {
+  var scanner = open_scanner("stage", unfinished, ignored)
   scanner.scan(known)
 }
 
@@ -186,6 +194,9 @@ test "no renames during a scan can hide a file" (moves: List<(Mover, Place)?>) {
   expect found.is_complete and found.sizes() == [1, 2, 3]
 }
 
+// What the system reports in place of the changes that its queue had no room for.
+fn overflow() -> unix.Change { unix.Change { id: -1, kind: :events_lost } }
+
 // Writers that never let the queue empty while anything is watched. Each read takes a millisecond.
 type Flood {
   overflows_after: Int?,  // this many reads, and from then on no other change gets through
@@ -212,8 +223,7 @@ Flood is Watch {
     if replace(edit @is_drained, @watches.is_empty()) { return :timed_out }
     @reads += 1
     Timer.block_core(1ms)
-    lost = unix.Change { id: -1, kind: :events_lost }
-    kept = if @overflows_after is some(count) and @reads > count { [lost] } else { queued }
+    kept = if @overflows_after is some(count) and @reads > count { [overflow()] } else { queued }
     id = @watches.keys().first() else return if kept.is_empty() { :timed_out } else { :ok(kept) }
     :ok(kept + List.filled(20, unix.Change { id, kind: :written, name: "a.log".bytes }))
   }
@@ -326,27 +336,29 @@ test "after changes were lost, a file can't hide in a folder that's no longer wa
   _ = tasks.sleep(3s)
   count = each(0..20)
   steps = List.filled_by(count, i => Meddling.rename("busy/{i}", "busy/{i + 1}"))
-  report_next(:events_lost)
+  Watch.read.answer_next(:ok([overflow()]))
   found = scan_during(steps + [:rename("busy/{count}", "quiet/a")])
   expect found.is_complete and found.sizes() == [1]
 }
 
-// Has the next read report `count` of this change, for the watch whose id is 77.
-fn report_next(kind: unix.ChangeKind, name: Str = "", count: Size = 1) {
-  Watch.read.answer_next(:ok(List.filled(count, unix.Change { id: 77, kind, name: name.bytes })))
+// Has the next scan's watch on the staging folder report this change, after `busy_reads` reads that
+// are full of writes.
+fn report_next(kind: unix.ChangeKind, name: Str = "", busy_reads: Size = 0) {
+  id = 7777  // The fake's own ids are small.
+  Watch.add.answer_next(:ok(id))
+  writes = List.filled(100, unix.Change { id, kind: :written, name: "a".bytes })
+  for _ in 0..busy_reads { Watch.read.answer_next(:ok(writes)) }
+  Watch.read.answer_next(:ok([unix.Change { id, kind, name: name.bytes }]))
 }
 
 test "a scan isn't complete until it has read the whole queue" {
   stage("a", 1)
-  Watch.add.answer_next(:ok(77))
-  for _ in 0..10 { report_next(:written, "a", count: 100) }
-  report_next(:watch_ended)
+  report_next(:watch_ended, busy_reads: 10)
   expect not scan_stage().is_complete
 }
 
 test "a scan is incomplete if the staging folder itself goes away" {
   stage("a", 1)
-  Watch.add.answer_next(:ok(77))
   report_next(:watch_ended)
   expect not scan_stage().is_complete
 }
@@ -354,7 +366,6 @@ test "a scan is incomplete if the staging folder itself goes away" {
 test "a name that has arrived but can't be examined fails the scan" {
   stage("lost+found/x", 1)
   file_details.chmod("stage/lost+found", 0)
-  Watch.add.answer_next(:ok(77))
   report_next(:moved_here, "lost+found/x")
   expect scan_stage() fails io.Error { reason: :denied, .. }
 }
@@ -442,12 +453,7 @@ test "a scan that passes for complete has every file, whenever its path led nowh
   }
 }
 
-fn scan_for_pieces() -> Scan {
-  sim.set_max_delay(0ms)
-  unfinished = ["*.part", "obs?.tmp"].filter_map(source => Pattern.read(source))
-  var scanner = Scanner.open("stage", unfinished)
-  scanner.scan(Map())
-}
+fn scan_for_pieces() -> Scan { scan_stage(unfinished: ["*.part", "obs?.tmp"]) }
 
 // The size of each piece.
 fn Scan.piece_sizes(self) -> List<Int> {
@@ -522,14 +528,8 @@ test "a new piece isn't finished by having the inode of a file that left during 
   expect search.files.size == 1 and search.piece_of.size == 1
 }
 
-fn read_patterns(sources: [Str]) -> List<Pattern> {
-  sources.map(source => Pattern.read(source) else panic("refused"))
-}
-
 fn scan_ignoring(sources: [Str] = ["*.log", "notes"], known: Map<Inode, Sighting> = Map()) -> Scan {
-  sim.set_max_delay(0ms)
-  var scanner = Scanner.open("stage", read_patterns(["*.part"]), read_patterns(sources))
-  scanner.scan(known)
+  scan_stage(known, unfinished: ["*.part"], ignored: sources)
 }
 
 fn Scan.counted_sizes(self) -> List<Int> {
@@ -619,7 +619,6 @@ test "an incomplete scan doesn't show that a counted file has become ignored" {
   stage("c.fits", 4)
   known = scan_ignoring().files
   io.rename("stage/a.fits", "stage/a.log")
-  Watch.add.answer_next(:ok(77))
   report_next(:watch_ended)
   expect scan_ignoring(known: known).sizes() == [2, 4]
   next = scan_ignoring(known: known)
@@ -629,7 +628,6 @@ test "an incomplete scan doesn't show that a counted file has become ignored" {
 test "a name that arrives in an ignored folder and can't be examined is passed over" {
   stage("notes/x", 1)
   file_details.chmod("stage/notes", 0)
-  Watch.add.answer_next(:ok(77))
   report_next(:moved_here, "notes/x")
   expect scan_ignoring().is_complete
 }
