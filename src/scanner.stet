@@ -13,7 +13,7 @@ import io
 import system
 import tasks
 import unix
-import ./arrivals { Arrivals, has_vanished, join }
+import ./arrivals { Arrivals, Status, has_vanished, join }
 import ./ledger { Inode, Scan, Sighting, is_same_file }
 import ./patterns { Pattern }
 import ./stamps { Stamp }
@@ -49,11 +49,9 @@ pub fn Scanner.scan(edit self, known: Map<Inode, Sighting>) -> Scan {
   top = io.Folder.open_to_read(@top)
   var search = Search { top, known, unfinished: @unfinished, ignored: @ignored }
   is_complete = search.run(edit @arrivals) catch e {
-    @arrivals.reset()
+    @arrivals.stop()
     fail e
   }
-
-  @arrivals.reset()
 
   // An incomplete scan may have missed the one name that keeps a file in the backlog. Such a file
   // is left out, so that it stays as it was last seen.
@@ -79,10 +77,10 @@ type Search {
 
 data Listing { stamp: Stamp, subfolders: List<Text> }
 
-// Returns whether the scan is complete.
+// Returns whether the scan is complete. Unless it fails, it leaves nothing watched.
 fn Search.run(edit self, edit watched: Arrivals) -> Bool {
   started = Clock.monotonic()
-  watched.start_making_room()
+  watched.start_round(makes_room: true)
 
   // On a network disk, another machine's renames aren't reported. One can't fool both walks.
   for _ in 0..2 { @walk([""], edit watched) }
@@ -90,21 +88,31 @@ fn Search.run(edit self, edit watched: Arrivals) -> Bool {
   now = Clock.monotonic()
   deadline = now + max(now - started, min_follow_time)
   loop {
-    is_up_to_date = @follow_arrivals(edit watched, deadline)
-    if watched.has_missed_some { return false }
+    match @finish_round(edit watched, deadline) {
+      :broken => return false
 
-    // A flood may never let the queue empty until the watches are gone. The stamps are looked at
-    // last, so that there's one moment at which every folder was as it's been seen.
-    is_caught_up = is_up_to_date or watched.reset()
-    if is_caught_up and @unwatched.all((path, listing) => listing.holds(@top, path)) { return true }
-    if Clock.monotonic() >= deadline { return false }
+      // The stamps are looked at last, so that there's one moment at which every folder was as it's
+      // been seen.
+      :caught_up if @unwatched.all((path, listing) => listing.holds(@top, path)) => return true
+      :caught_up | :waiting | :behind => if Clock.monotonic() >= deadline { return false }
+    }
 
     // This walk doesn't stop to make room, since the longer it takes, the more can change.
-    watched.reset()
+    watched.start_round(makes_room: false)
     @listings.retain((path, listing) => listing.holds(@top, path))
     @unwatched = @listings
     @walk([""], edit watched)
   }
+}
+
+// Follows the arrivals and stops watching. Returns how far it got.
+fn Search.finish_round(edit self, edit watched: Arrivals, deadline: MonotonicTime) -> Status {
+  @follow_arrivals(edit watched, deadline)
+  status = watched.status()
+  watched.stop()
+
+  // A flood may never let the queue empty until the watches are gone.
+  if status is :behind { watched.status() } else { status }
 }
 
 fn Listing.holds(self, top: io.Folder, path: Str) -> Bool {
@@ -113,14 +121,11 @@ fn Listing.holds(self, top: io.Folder, path: Str) -> Bool {
   folder is some(metadata) and Stamp.of(metadata) == @stamp
 }
 
-// Returns true once every arrival has been examined, or false if it can't keep up with the queue.
-fn Search.follow_arrivals(edit self, edit watched: Arrivals, deadline: MonotonicTime) -> Bool {
+// Examines arrivals until none are waiting, or the time is up.
+fn Search.follow_arrivals(edit self, edit watched: Arrivals, deadline: MonotonicTime) {
   loop {
-    is_up_to_date = watched.collect() or watched.make_room()
-    if watched.has_overflowed { return false }
-    if not watched.has_paths() { return is_up_to_date }
-    if Clock.monotonic() >= deadline { return false }
-
+    watched.collect()
+    if watched.status() is not :waiting or Clock.monotonic() >= deadline { return }
     for path in watched.take_paths() {
       kind = @examine(@top, "", path) catch e {
         if has_vanished(e.reason) { none } else { fail e }
