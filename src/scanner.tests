@@ -512,20 +512,17 @@ test "a new piece isn't finished by having the inode of a file that left during 
   stage("b.part", 2)
   gone = file_details.metadata_of(io.open("stage/a.fits"))
   reused = unix.Metadata { ..gone, size: 2, changed: system.FileTime.from_seconds(5) }
-  folder = io.Folder.open_to_read("stage")
-  var search = Search {
-    top: folder,
-    known: Map(),
-    unfinished: [Pattern.read("*.part") else panic("refused")],
-  }
-
+  top = io.Folder.open_to_read("stage")
+  (known, unfinished) = (Map<Inode, Sighting>(), read_patterns(["*.part"]))
+  var found = Findings.new(known, unfinished, ignored: [])
   FileInfo.id_of.answer_next(:ok(FileIdentity { mount: 1, created: 77 }))
-  _ = search.examine(search.top, "", "a.fits")
+  _ = found.examine_path(top, "a.fits")
   FileInfo.stat.answer_next(:ok(reused))
   for _ in 0..2 { FileInfo.stat_of.answer_next(:ok(reused)) }  // Opening the file takes one.
   FileInfo.id_of.answer_next(:ok(FileIdentity { mount: 1, created: 78 }))
-  _ = search.examine(search.top, "", "b.part")
-  expect search.files.size == 1 and search.piece_of.size == 1
+  _ = found.examine_path(top, "b.part")
+  scan = found.into_scan(is_complete: true)
+  expect scan.files.size == 1 and scan.piece_of.size == 1
 }
 
 fn scan_ignoring(sources: [Str] = ["*.log", "notes"], known: Map<Inode, Sighting> = Map()) -> Scan {
@@ -603,14 +600,15 @@ test "a file that's renamed at any point in a scan is seen, and counts if its ne
 
 test "what a file grows by once it's been renamed to an ignored name isn't counted in that scan" {
   stage("a.fits", 1)
-  folder = io.Folder.open_to_read("stage")
-  ignored = read_patterns(["*.log"])
-  var search = Search { top: folder, known: Map(), unfinished: [], ignored }
-  _ = search.examine(search.top, "", "a.fits")
+  top = io.Folder.open_to_read("stage")
+  (known, ignored) = (Map<Inode, Sighting>(), read_patterns(["*.log"]))
+  var found = Findings.new(known, unfinished: [], ignored)
+  _ = found.examine_path(top, "a.fits")
   io.rename("stage/a.fits", "stage/a.log")
   io.open_to_write("stage/a.log").resize(5000)
-  _ = search.examine(search.top, "", "a.log")
-  expect search.files.values().map(file => (file.size, file.is_ignored)) == [(1, false)]
+  _ = found.examine_path(top, "a.log")
+  scan = found.into_scan(is_complete: true)
+  expect scan.files.values().map(file => (file.size, file.is_ignored)) == [(1, false)]
 }
 
 test "an incomplete scan doesn't show that a counted file has become ignored" {
