@@ -4,15 +4,17 @@
 import cli
 import exec
 import io
+import ./config { Settings }
 import ./converter { CannotSignal, CannotStart, Converter }
 import ./gate { Gate }
+import ./gauge { Gauge }
 import ./ledger { Ledger }
 import ./patterns { Pattern }
 import ./pieces { Pieces }
 import ./policy { Marks }
 import ./scanner { Scanner }
 import ./sizes { Mark }
-import ./supervisor { Settings }
+import ./supervisor
 import ./tally { Tally }
 
 // The wrapper never creates, changes, moves or removes a file. Starting a program only could by
@@ -57,11 +59,11 @@ claim never uses Converter.kill except [supervisor.Supervisor.finish]
 
 // No scan is made behind the back of the rates, the report or, until the run is over, the gate.
 claim never uses Scanner.scan except [supervisor.Supervisor.step, supervisor.Supervisor.finish]
-claim never uses Ledger.record except [supervisor.Supervisor.measure]
-claim never uses Pieces.record except [supervisor.Supervisor.measure]
-claim never uses Pieces.note_growth except [supervisor.Supervisor.measure]
-claim never uses Tally.note_backlog except [supervisor.Supervisor.measure]
-claim never uses Tally.note_unfinished except [supervisor.Supervisor.measure]
+claim never uses Ledger.record except [Gauge.measure]
+claim never uses Pieces.record except [Gauge.measure]
+claim never uses Pieces.note_growth except [Gauge.measure]
+claim never uses Tally.note_backlog except [Gauge.measure]
+claim never uses Tally.note_unfinished except [Gauge.measure]
 
 // Each part is set up as the command line says.
 claim before supervisor.run(folder, _, settings) {

@@ -3,31 +3,19 @@ import exec
 import sockets
 import tasks
 import unix
+import ./config { Settings }
 import ./converter { Converter, Exit }
 import ./forecast { Forecast, Span }
 import ./gate { Gate }
+import ./gauge { Gauge }
 import ./ledger { ByteCount, Ledger }
 import ./logbook { Logbook }
-import ./patterns { Pattern }
 import ./pieces { Pieces }
 import ./policy { Marks, Reading, State }
 import ./requests { Request }
 import ./scanner { Scanner }
 import ./sizes
 import ./tally { Tally }
-
-pub data Settings {
-  marks: Marks,
-  interval: Span,
-  window: Span,
-  lookahead: Span,
-  grace: Span,
-  is_verbose: Bool,
-  unfinished: List<Pattern>,
-  piece_size: ByteCount?,
-  give_up: Span?,
-  ignored: List<Pattern>,
-}
 
 pub type Outcome = ended(Exit) | canceled(unix.SignalKind) | gave_up
 
@@ -36,14 +24,10 @@ const stall_time = 1m
 
 type Supervisor {
   settings: Settings,
-  scanner: Scanner,
-  ledger: Ledger,
-  pieces: Pieces,
-  forecast: Forecast,
+  gauge: Gauge,
   gate: Gate,
   tally: Tally,
   log: Logbook,
-  scanned_at: MonotonicTime,
   stall_warning_due: MonotonicTime?,
   scan_failure: Text? = none,          // why the latest scan failed, so that it's only logged once
   has_logged_stuck: Bool = false,      // in this pause
@@ -63,7 +47,9 @@ pub fn run(folder: Path, take command: exec.Command, settings: Settings) -> Outc
   claim before Gate.new(_, marks) { marks == settings.marks }
   claim before Tally.new(high_mark, _) { high_mark == settings.marks.high }
   claim before Supervisor.cancel(_, _, grace, _) { grace == settings.grace }
-  claim before Supervisor.supervise(supervisor, _) { supervisor.settings == settings }
+  claim before Supervisor.supervise(supervisor, _) {
+    supervisor.settings == settings and supervisor.gauge.settings == settings
+  }
 
   // No part is replaced by a new one, which would forget a pause or the files that were seen.
   claim Gate.new.calls.size <= 1 and Ledger.new.calls.size <= 1
@@ -88,14 +74,10 @@ pub fn run(folder: Path, take command: exec.Command, settings: Settings) -> Outc
   converter.check_exists(command)
   var supervisor = Supervisor {
     settings,
-    scanner: Scanner.open(folder, settings.unfinished, settings.ignored),
-    ledger: Ledger.new(),
-    pieces: Pieces.new(),
-    forecast: Forecast.new(settings.window, settings.lookahead),
+    gauge: Gauge.open(folder, settings),
     gate: Gate.new(command, settings.marks),
     tally: Tally.new(settings.marks.high, Clock.monotonic()),
     log: Logbook.open(),
-    scanned_at: Clock.monotonic(),
     stall_warning_due: Clock.monotonic() + stall_time,
   }
 
@@ -132,7 +114,7 @@ fn Supervisor.supervise(edit self, signals: sockets.SignalQueue) -> Outcome {
   claim if succeeds and result is :gave_up {
     @stuck_since is some(since)
       and old @settings.give_up is some(time)
-      and @scanned_at - since >= time
+      and @gauge.scanned_at - since >= time
   }
 
   // It only waits longer than the interval for a signal once it has held the converter.
@@ -179,7 +161,9 @@ fn Supervisor.next_request(self, signals: sockets.SignalQueue, wait: Duration) -
 }
 
 fn Supervisor.is_out_of_patience(self) -> Bool {
-  @settings.give_up is some(time) and @stuck_since is some(since) and @scanned_at - since >= time
+  @settings.give_up is some(time)
+    and @stuck_since is some(since)
+    and @gauge.scanned_at - since >= time
 }
 
 // Handles Ctrl-Z, which would otherwise leave the converter running with nobody watching. Returns
@@ -216,7 +200,7 @@ fn Supervisor.suspend(edit self, signals: sockets.SignalQueue) -> Request? {
 fn Supervisor.finish(edit self, outcome: Outcome?, signals: sockets.SignalQueue) {
   // There's always a report, and it comes after one last scan.
   claim if succeeds or outcome is none { Logbook.close called }
-  claim before Tally.report(_) { Supervisor.measure called }
+  claim before Tally.report(_) { Gauge.measure called }
   claim before Logbook.close(_, lines) { last Tally.report returned report and lines == report }
   claim @gate.has_started() == (old @gate).has_started()
 
@@ -303,15 +287,11 @@ fn Supervisor.step(edit self, signals: sockets.SignalQueue) -> Request? {
 
   // The gate is told of every scan, and of nothing else.
   claim if succeeds and not is_canceled() {
-    Supervisor.measure.calls.size == 1 and Gate.steer.calls.size == 1
+    Gauge.measure.calls.size == 1 and Gate.steer.calls.size == 1
   }
 
   claim before Gate.steer(_, told, _) {
-    if told is some(reading) {
-      last Supervisor.measure returned reading
-    } else {
-      Supervisor.measure failed _
-    }
+    if told is some(reading) { last Gauge.measure returned reading } else { Gauge.measure failed _ }
   }
 
   // A pause for backlog ends if a scan of the whole folder is below the low mark, and not
@@ -325,17 +305,17 @@ fn Supervisor.step(edit self, signals: sockets.SignalQueue) -> Request? {
 
   // A run that was canceled by the end of the scan starts nothing.
   claim before Converter.start(_) {
-    not is_canceled() and after Supervisor.measure returned _ { requests.next called }
+    not is_canceled() and after Gauge.measure returned _ { requests.next called }
   }
 
   // The wait to give up starts or goes on if this scan finds the run stuck, and is over otherwise.
   claim if succeeds {
     is_stuck = old @gate.state is :paused
-      and not (old @settings).unfinished.is_empty()
+      and not (old @gauge).settings.unfinished.is_empty()
       and scan_blocks_resume(marks)
       and not is_canceled()
     if is_stuck {
-      @stuck_since == (old @stuck_since else @scanned_at)
+      @stuck_since == (old @stuck_since else @gauge.scanned_at)
     } else {
       @stuck_since is none
     }
@@ -356,11 +336,11 @@ fn Supervisor.step(edit self, signals: sockets.SignalQueue) -> Request? {
 
   @scan_failure = none
   previous = @gate.state
-  details = describe(reading, @forecast)
+  details = describe(reading, @gauge.forecast)
   @gate.steer(reading, state => @log.add(state_line(state, details)))
   if @settings.is_verbose and @gate.state == previous { @log.add(state_line(@gate.state, details)) }
   if policy.is_stuck(previous, reading, @gate.marks) {
-    @stuck_since = stuck_since else @scanned_at
+    @stuck_since = stuck_since else @gauge.scanned_at
     @log_stuck(reading)
   }
 
@@ -378,8 +358,8 @@ fn Supervisor.log_stuck(edit self, reading: Reading) {
 // The carrier may be down, or the backlog may be files that only the converter can finish.
 fn Supervisor.warn_if_stalled(edit self, details: Str) {
   if @gate.state is :running {
-    @stall_warning_due = @scanned_at + stall_time
-  } else if @stall_warning_due is some(due) and @scanned_at >= due {
+    @stall_warning_due = @gauge.scanned_at + stall_time
+  } else if @stall_warning_due is some(due) and @gauge.scanned_at >= due {
     @log.add("still {@gate.state.name}, and nothing has drained for {stall_time}: {details}")
     @stall_warning_due = none
   }
@@ -392,99 +372,9 @@ fn Supervisor.step_blind(edit self, failure: Str) {
 }
 
 fn Supervisor.measure(edit self) -> Reading {
-  // The reading comes from one fresh scan. Its backlog is all that a complete one saw.
-  claim Scanner.scan.calls.size == 1 and (if succeeds { Ledger.record.calls.size == 1 })
-  claim fails == (Scanner.scan failed _)
-  claim before Ledger.record(_, recorded) {
-    last Scanner.scan returned scan and identical(recorded, scan)
-  }
-
-  claim if succeeds {
-    last Scanner.scan returned scan
-      and result.is_complete == scan.is_complete
-      and (if scan.is_complete { result.backlog == scan.total_size() })
-  }
-
-  claim if succeeds { result.backlog == @ledger.backlog }
-
-  // Only a piece size changes the projection.
-  claim if succeeds {
-    result.projected
-      == if @settings.piece_size is some(size) {
-        lacking = @pieces.lacking_bytes(@ledger.files, size)
-        @forecast.project(result.backlog, lacking, (result.unfinished else 0) < @settings.marks.low)
-      } else {
-        @forecast.project(result.backlog, 0, true)
-      }
-  }
-
-  // Once the first complete scan is past, the rates and the report get each scan's flow, once.
-  spec times = if old @gate.state is :starting { 0 } else { 1 }
-  claim if succeeds {
-    Forecast.record.calls.size == times and Tally.note_flow.calls.size == times
-  }
-
-  claim before Tally.note_flow(_, noted) { last Ledger.record returned noted }
-  claim before Forecast.record(_, time, noted, is_running) {
-    last Ledger.record returned noted
-      and is_running == (old @gate.state is :running)
-      and last Clock.monotonic returned clock
-      and time == clock - old @scanned_at
-  }
-
-  claim if succeeds { last Clock.monotonic returned clock and @scanned_at == clock }
-
-  // No scan's overshoot is missed, and nothing else passes for one.
-  claim Tally.note_backlog.calls.size <= 1
-  claim if succeeds { Tally.note_backlog(backlog: result.backlog) called }
-
-  // The unfinished bytes are those that a complete scan saw, and the report hears of them.
-  claim if succeeds {
-    (result.unfinished is none) == (old @settings).unfinished.is_empty()
-  }
-
-  claim if succeeds and result.unfinished is some(bytes) {
-    Tally.note_unfinished(_, bytes) called
-      and last Scanner.scan returned scan
-      and (if scan.is_complete { bytes == pieces.bytes_in(scan.piece_of, scan.files) })
-  }
-
-  scan = @scanner.scan(@ledger.files)
-  @pieces.record(scan)
-  if @settings.piece_size is not none and @gate.has_started() {
-    @pieces.note_growth(@ledger.files, scan)
-  }
-
-  flow = @ledger.record(scan)
-  now = Clock.monotonic()
-  elapsed = now - replace(edit @scanned_at, now)
-
-  // What's found before the first complete scan has ended was there already.
-  if @gate.state is not :starting {
-    @forecast.record(elapsed, flow, @gate.state is :running)
-    @tally.note_flow(flow)
-  }
-
-  if flow.drained > 0 { @stall_warning_due = now + stall_time }
-
-  backlog = @ledger.backlog
-  @tally.note_backlog(backlog)
-  unfinished = @unfinished_bytes()
-  if unfinished is some(bytes) { @tally.note_unfinished(bytes) }
-  Reading { backlog, projected: @project(unfinished), is_complete: scan.is_complete, unfinished }
-}
-
-fn Supervisor.project(self, unfinished: ByteCount?) -> ByteCount {
-  piece_size = @settings.piece_size else return @forecast.project(@ledger.backlog)
-  lacking = @pieces.lacking_bytes(@ledger.files, piece_size)
-
-  // A pause that began now could never end, so it isn't worth one to allow for a trend.
-  looks_ahead = not policy.blocks_resume(unfinished, @settings.marks)
-  @forecast.project(@ledger.backlog, lacking, looks_ahead)
-}
-
-fn Supervisor.unfinished_bytes(self) -> ByteCount? {
-  if @settings.unfinished.is_empty() { none } else { @pieces.unfinished_bytes(@ledger.files) }
+  reading = @gauge.measure(@gate, edit @tally)
+  if @gauge.has_drained { @stall_warning_due = @gauge.scanned_at + stall_time }
+  reading
 }
 
 fn describe(reading: Reading, rates: Forecast) -> Text {
