@@ -441,21 +441,21 @@ test "whenever warnings come, they go to the converter's first process and chang
   })
 }
 
-test "a pause in which nothing drains goes on, with one warning for each stall" {
+test "a pause in which nothing drains goes on, with one line in the log for each stall" {
   with_tool(() => {
-    warning = "still paused, and nothing has drained for 60s"
+    line = "still paused, and nothing has drained for 60s"
     process = start_run(1h)
     pass(each(0s, 2m))
     stage("a", 2000)
     pass(59s)
-    expect process.stderr().count(warning) == 0
+    expect process.stderr().count(line) == 0
     pass(2m)
-    expect process.stderr().count(warning) == 1
+    expect process.stderr().count(line) == 1
     stage("a", 1500)
     pass(59s)
-    expect process.stderr().count(warning) == 1
+    expect process.stderr().count(line) == 1
     pass(5s)
-    expect process.stderr().count(warning) == 2 and not Exec.signals.has(:cont)
+    expect process.stderr().count(line) == 2 and not Exec.signals.has(:cont)
   })
 }
 

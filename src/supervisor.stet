@@ -4,33 +4,26 @@ import sockets
 import tasks
 import unix
 import ./config { Settings }
-import ./converter { Converter, Exit }
+import ./converter { Converter }
 import ./forecast { Forecast, Span }
 import ./gate { Gate }
 import ./gauge { Gauge }
-import ./ledger { ByteCount, Ledger }
+import ./ledger { Ledger }
 import ./logbook { Logbook }
+import ./narrator { Narrator }
+import ./outcome { Outcome }
 import ./pieces { Pieces }
 import ./policy { Marks, Reading, State }
 import ./requests { Request }
 import ./scanner { Scanner }
-import ./sizes
 import ./tally { Tally }
-
-pub type Outcome = ended(Exit) | canceled(unix.SignalKind) | gave_up
-
-// How long the converter waits, with nothing draining, before there's a warning.
-const stall_time = 1m
 
 type Supervisor {
   settings: Settings,
   gauge: Gauge,
   gate: Gate,
   tally: Tally,
-  log: Logbook,
-  stall_warning_due: MonotonicTime?,
-  scan_failure: Text? = none,          // why the latest scan failed, so that it's only logged once
-  has_logged_stuck: Bool = false,      // in this pause
+  narrator: Narrator,
   stuck_since: MonotonicTime? = none,  // every scan since then has found the run stuck
 }
 
@@ -77,8 +70,7 @@ pub fn run(folder: Path, take command: exec.Command, settings: Settings) -> Outc
     gauge: Gauge.open(folder, settings),
     gate: Gate.new(command, settings.marks),
     tally: Tally.new(settings.marks.high, Clock.monotonic()),
-    log: Logbook.open(),
-    stall_warning_due: Clock.monotonic() + stall_time,
+    narrator: Narrator.open(settings),
   }
 
   sockets.receive_signals(requests.signal_kinds, signals => {
@@ -138,7 +130,7 @@ fn Supervisor.supervise(edit self, signals: sockets.SignalQueue) -> Outcome {
     invariant @gate.marks == old @gate.marks
     invariant @gate.has_started() or Converter.start never called
 
-    @log.send()
+    @narrator.send()
     var request = @step(signals)
     if request is none | some(:carry_on) {
       @tally.note_state(Clock.monotonic(), is_stopped: @gate.state is not :running)
@@ -177,7 +169,7 @@ fn Supervisor.suspend(edit self, signals: sockets.SignalQueue) -> Request? {
   }
 
   @stuck_since = none
-  @gate.steer(none, state => @log.add(state_line(state, "the wrapper is suspended")))
+  @gate.steer(none, state => @narrator.tell_hold(state, :suspended))
   @tally.note_state(Clock.monotonic(), is_stopped: true)
 
   // Holding the converter takes a while, in which SIGCONT may have come.
@@ -186,7 +178,7 @@ fn Supervisor.suspend(edit self, signals: sockets.SignalQueue) -> Request? {
   // A container's first process can't stop itself, so it only waits.
   pid = Process.pid()
   if pid > 1 and ProcessControl.signal(pid, :stop) is :failed(reason) {
-    @log.add("can't stop the wrapper, so it's waiting for SIGCONT: {reason}")
+    @narrator.tell_failed_stop(reason)
   }
 
   loop {
@@ -211,19 +203,16 @@ fn Supervisor.finish(edit self, outcome: Outcome?, signals: sockets.SignalQueue)
   } else if outcome is some(:canceled(signal)) {
     @cancel(signal, @settings.grace, signals)
     @tally.note_state(Clock.monotonic(), is_stopped: false)
-    @log.add("canceled by SIG{signal.name.upper_ascii()}")
   } else if outcome is some(:gave_up) {
     @cancel(:term, @settings.grace, signals)
     @tally.note_state(Clock.monotonic(), is_stopped: false)
-    @log.add("gave up")
   }
+
+  if outcome is some(ending) { @narrator.tell_outcome(ending) }
 
   // The converter's last writes may be its largest overshoot.
-  _ = @measure() catch e {
-    @log.add("can't scan, so the report is as of an earlier scan: {e}")
-  }
-
-  @log.close(@tally.report())
+  _ = @measure() catch e { @narrator.tell_failed_last_scan("{e}") }
+  @narrator.close(@tally.report())
 }
 
 // Passes `signal` on, and kills whatever is still running after `grace`.
@@ -243,8 +232,8 @@ fn Supervisor.cancel(
   if not @gate.has_started() { return }
   deadline = Clock.monotonic() + grace
   while Clock.monotonic() < deadline {
-    // The converter may still be writing. These scans are only for the report, which has its own
-    // warning if the folder can't be read.
+    // The converter may still be writing. These scans are only for the report, and the last one
+    // says so if the folder can't be read.
     _ = @measure() catch _ {}
     wait = min(@settings.interval, deadline - Clock.monotonic())
 
@@ -327,67 +316,22 @@ fn Supervisor.step(edit self, signals: sockets.SignalQueue) -> Request? {
   reading = @measure() catch e {
     // Before anything has started, this is most likely a mistake on the command line.
     if @gate.state is :starting { fail e }
-    @step_blind("{e}")
+    @gate.steer(none, state => @narrator.tell_hold(state, :blind))
+    @narrator.tell_failed_scan("{e}")
     return none
   }
 
   request = if @gate.has_started() { none } else { @next_request(signals, 0s) }
   if request is some(:cancel(_)) { return request }
 
-  @scan_failure = none
   previous = @gate.state
-  details = describe(reading, @gauge.forecast)
-  @gate.steer(reading, state => @log.add(state_line(state, details)))
-  if @settings.is_verbose and @gate.state == previous { @log.add(state_line(@gate.state, details)) }
+  @gate.steer(reading, state => @narrator.tell_state(state, reading, @gauge.forecast))
+  @narrator.tell_scan(previous, @gate.state, reading, @gauge)
   if policy.is_stuck(previous, reading, @gate.marks) {
     @stuck_since = stuck_since else @gauge.scanned_at
-    @log_stuck(reading)
   }
 
-  if @gate.state is not :paused { @has_logged_stuck = false }
-  @warn_if_stalled(details)
   request
 }
 
-fn Supervisor.log_stuck(edit self, reading: Reading) {
-  if replace(edit @has_logged_stuck, true) { return }
-  unfinished = reading.unfinished else panic("only unfinished files make a run stuck")
-  @log.add("stuck: unfinished {sizes.show(unfinished)}, low mark {sizes.show(@gate.marks.low)}")
-}
-
-// The carrier may be down, or the backlog may be files that only the converter can finish.
-fn Supervisor.warn_if_stalled(edit self, details: Str) {
-  if @gate.state is :running {
-    @stall_warning_due = @gauge.scanned_at + stall_time
-  } else if @stall_warning_due is some(due) and @gauge.scanned_at >= due {
-    @log.add("still {@gate.state.name}, and nothing has drained for {stall_time}: {details}")
-    @stall_warning_due = none
-  }
-}
-
-fn Supervisor.step_blind(edit self, failure: Str) {
-  @gate.steer(none, state => @log.add(state_line(state, "the backlog isn't known")))
-  if @scan_failure != failure { @log.add("can't scan: {failure}") }
-  @scan_failure = failure
-}
-
-fn Supervisor.measure(edit self) -> Reading {
-  reading = @gauge.measure(@gate, edit @tally)
-  if @gauge.has_drained { @stall_warning_due = @gauge.scanned_at + stall_time }
-  reading
-}
-
-fn describe(reading: Reading, rates: Forecast) -> Text {
-  caveat = if reading.is_complete { "" } else { " (scan incomplete)" }
-  unfinished = if reading.unfinished is some(bytes) {
-    ", unfinished {sizes.show(bytes)}"
-  } else {
-    ""
-  }
-
-  "backlog {sizes.show(reading.backlog)}{caveat}, projected {sizes.show(reading.projected)}, "
-    + "filling {sizes.show(rates.fill_rate())}/s, draining {sizes.show(rates.drain_rate())}/s"
-    + unfinished
-}
-
-fn state_line(state: State, details: Str) -> Text { "{state.name}: {details}" }
+fn Supervisor.measure(edit self) -> Reading { @gauge.measure(@gate, edit @tally) }
