@@ -10,7 +10,7 @@ import ./gate { Gate }
 import ./gauge { Gauge }
 import ./ledger { Ledger }
 import ./logbook { Logbook }
-import ./narrator { Narrator }
+import ./narrator { Hold, Narrator }
 import ./outcome { Outcome }
 import ./pieces { Pieces }
 import ./policy { Marks, Reading, State }
@@ -168,8 +168,7 @@ fn Supervisor.suspend(edit self, signals: sockets.SignalQueue) -> Request? {
     requests.is_cancel(signal) and sockets.SignalQueue.next returned some(signal)
   }
 
-  @stuck_since = none
-  @gate.steer(none, state => @narrator.tell_hold(state, :suspended))
+  @hold(:suspended)
   @tally.note_state(Clock.monotonic(), is_stopped: true)
 
   // Holding the converter takes a while, in which SIGCONT may have come.
@@ -197,18 +196,17 @@ fn Supervisor.finish(edit self, outcome: Outcome?, signals: sockets.SignalQueue)
   claim @gate.has_started() == (old @gate).has_started()
 
   @tally.note_state(Clock.monotonic(), is_stopped: false)
-  if outcome is none {
+  if outcome is some(ending) {
+    if ending.cancel_signal() is some(signal) {
+      @cancel(signal, @settings.grace, signals)
+      @tally.note_state(Clock.monotonic(), is_stopped: false)
+    }
+
+    @narrator.tell_outcome(ending)
+  } else {
     // The report may have to wait for its reader, so this isn't left until the wrapper exits.
     @gate.kill()
-  } else if outcome is some(:canceled(signal)) {
-    @cancel(signal, @settings.grace, signals)
-    @tally.note_state(Clock.monotonic(), is_stopped: false)
-  } else if outcome is some(:gave_up) {
-    @cancel(:term, @settings.grace, signals)
-    @tally.note_state(Clock.monotonic(), is_stopped: false)
   }
-
-  if outcome is some(ending) { @narrator.tell_outcome(ending) }
 
   // The converter's last writes may be its largest overshoot.
   _ = @measure() catch e { @narrator.tell_failed_last_scan("{e}") }
@@ -312,26 +310,32 @@ fn Supervisor.step(edit self, signals: sockets.SignalQueue) -> Request? {
 
   claim if succeeds and @stuck_since is not none { @gate.state is :paused }
 
-  stuck_since = @stuck_since.take()
   reading = @measure() catch e {
     // Before anything has started, this is most likely a mistake on the command line.
     if @gate.state is :starting { fail e }
-    @gate.steer(none, state => @narrator.tell_hold(state, :blind))
+    @hold(:blind)
     @narrator.tell_failed_scan("{e}")
     return none
   }
 
   request = if @gate.has_started() { none } else { @next_request(signals, 0s) }
-  if request is some(:cancel(_)) { return request }
-
+  goes_on = request is not some(:cancel(_))
   previous = @gate.state
-  @gate.steer(reading, state => @narrator.tell_state(state, reading, @gauge.forecast))
-  @narrator.tell_scan(previous, @gate.state, reading, @gauge)
-  if policy.is_stuck(previous, reading, @gate.marks) {
-    @stuck_since = stuck_since else @gauge.scanned_at
+  is_stuck = goes_on and policy.is_stuck(previous, reading, @gate.marks)
+  @stuck_since = if is_stuck { @stuck_since else @gauge.scanned_at } else { none }
+  if goes_on {
+    @gate.steer(reading, state => @narrator.tell_state(state, reading, @gauge.forecast))
+    @narrator.tell_scan(previous, @gate.state, reading, @gauge)
   }
 
   request
+}
+
+// Stops the converter without a reading. Nothing shows that the run is still stuck, so the wait to
+// give up starts over.
+fn Supervisor.hold(edit self, hold: Hold) {
+  @stuck_since = none
+  @gate.steer(none, state => @narrator.tell_hold(state, hold))
 }
 
 fn Supervisor.measure(edit self) -> Reading { @gauge.measure(@gate, edit @tally) }
