@@ -111,17 +111,20 @@ pub fn Converter.resume(edit self) {
 
     // The group's signal is enough for one that has no parent in the family.
     if process.parent == @root and process.group == @group and not may_echo { continue }
-    if signal_one(process, :cont) and may_echo { wait_until(deadline, () => has_settled(process)) }
+    if signal_one(process, :cont) and may_echo { wait_out_echo(process, deadline) }
   }
 
   @signal_group(:cont)
 }
 
-// Whether it has gone back to sleep. This continues it if it has stopped instead.
-fn has_settled(process: processes.Entry) -> Bool {
-  activity = process.refreshed()?.activity else :ended
-  if activity is :stopped { return not signal_one(process, :cont) }
-  activity is :asleep | :ended
+// Waits for a process that's just been continued to go back to sleep, and continues it again
+// whenever it stops instead.
+fn wait_out_echo(process: processes.Entry, deadline: MonotonicTime) {
+  wait_until(deadline, () => match process.refreshed()?.activity else :ended {
+    :asleep | :ended => true
+    :running | :blocked => false
+    :stopped => not signal_one(process, :cont)
+  })
 }
 
 // An echo may come at any time after a resume. It's taken to be one if a process that was paused

@@ -13,7 +13,7 @@ import ./patterns { Pattern }
 import ./pieces { Pieces }
 import ./policy { Marks }
 import ./scanner { Scanner }
-import ./sizes { Mark }
+import ./sizes { Amount }
 import ./supervisor
 import ./tally { Tally }
 
@@ -86,14 +86,14 @@ claim before supervisor.run(folder, _, settings) {
 // Runs PROGRAM, and pauses it while the folder that it fills has too large a backlog.
 data Options {
   folder: cli.File,           // the staging folder
-  high: Mark,                 // pause when the backlog is projected to pass this, such as 500G
-  low: Mark,                  // resume when the backlog is below this
+  high: Amount,               // pause when the backlog is projected to pass this, such as 500G
+  low: Amount,                // resume when the backlog is below this
   interval: Period = 250ms,   // the wait between scans
   lookahead: Allowance = 2s,  // how far to project the rates, beyond the next scan
   window: Period = 30s,       // how far back the rates are measured
   grace: Allowance = 10s,     // how long a canceled converter has to exit
   unfinished: List<Pattern>,  // the names of unfinished files and folders, such as '*.part'
-  piece_size: Mark?,          // how large an unfinished file or folder gets
+  piece_size: Amount?,        // how large an unfinished file or folder gets
   give_up: Allowance?,        // end a run that unfinished files have kept paused for this long
   ignore: List<Pattern>,      // the names of files and folders to leave out of the backlog
   verbose: Bool,              // log every scan

@@ -65,6 +65,19 @@ fn read_entry(folder: Path, pid: Int) -> Entry? {
 // It has exited, which can be ESRCH midway through a read, or it's hidden from this user.
 fn is_out_of_sight(reason: system.FsError) -> Bool { reason is :missing | :other | :denied }
 
+// The fields of a stat file that are used here, numbered as in proc(5).
+table StatField   | number: Size {
+  state           | 3
+  parent          | 4
+  group           | 5
+  start_time      | 22
+  blocked_signals | 32  // a mask
+  caught_signals  | 34  // a mask of those that have a handler
+}
+
+// `fields` are the ones after the program's name, and so begin with the state.
+fn StatField.within(self, fields: [[u8]]) -> [u8]? { fields.get(@number - StatField.state.number) }
+
 // Returns none for a process that's being torn down, whose line may be empty.
 fn parse_stat(pid: Int, stat: [u8]) -> Entry? {
   // The program's name comes first, in parentheses, and may have any characters in it.
@@ -72,11 +85,12 @@ fn parse_stat(pid: Int, stat: [u8]) -> Entry? {
   fields = (try after_name).words().list()
   Entry {
     pid,
-    parent: try fields.get(1)?.to_int(),
-    group: try fields.get(2)?.to_int(),
-    start_time: try fields.get(19)?.to_int(),
-    activity: activity_of(try fields.first()?.first()),
-    reads_sigchld: has_sigchld(fields.get(29)) and not has_sigchld(fields.get(31)),
+    parent: try StatField.parent.within(fields)?.to_int(),
+    group: try StatField.group.within(fields)?.to_int(),
+    start_time: try StatField.start_time.within(fields)?.to_int(),
+    activity: activity_of(try StatField.state.within(fields)?.first()),
+    reads_sigchld: has_sigchld(StatField.blocked_signals.within(fields))
+      and not has_sigchld(StatField.caught_signals.within(fields)),
   }
 }
 

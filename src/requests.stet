@@ -2,21 +2,14 @@
 import sockets
 import unix
 
-pub const signal_kinds: List<unix.SignalKind> = [
-  :int,
-  :term,
-  :hup,
-  :quit,
-  :tstp,
-  :cont,
-  :usr1,
-  :usr2,
-  :alrm,
-  :xcpu,
-]
-
 // A scheduler sends one of these ahead of a time limit. It's meant for the converter.
-pub type Warning = unix.SignalKind where it is :usr1 | :usr2 | :alrm | :xcpu
+const warning_kinds: List<unix.SignalKind> = [:usr1, :usr2, :alrm, :xcpu]
+
+pub type Warning = unix.SignalKind where warning_kinds.has(it)
+
+const request_kinds: List<unix.SignalKind> = [:int, :term, :hup, :quit, :tstp, :cont]
+
+pub const signal_kinds = request_kinds + warning_kinds
 
 pub type Request = suspend | carry_on | cancel(unix.SignalKind)
 
@@ -36,7 +29,7 @@ pub fn next(signals: sockets.SignalQueue, wait: Duration, pass_on: fn(Warning)) 
     match signal {
       :tstp => request = request else :suspend
       :cont => request = :carry_on
-      :usr1 | :usr2 | :alrm | :xcpu => {
+      _ if warning_kinds.has(signal) => {
         pass_on(signal)
 
         // A repeat came after the pile. A stream of them mustn't keep the wrapper from scanning.
@@ -49,6 +42,7 @@ pub fn next(signals: sockets.SignalQueue, wait: Duration, pass_on: fn(Warning)) 
   }
 }
 
+// This has its own list, so that a slip in `warning_kinds` can't change the claims too.
 pub spec fn is_cancel(signal: unix.SignalKind) -> Bool {
   signal is not :cont | :tstp | :usr1 | :usr2 | :alrm | :xcpu
 }
