@@ -131,8 +131,8 @@ pub fn Forecast.project(
   looks_ahead: Bool = true,
 ) -> ByteCount {
   // There's room for the converter to finish its pieces and repeat any recent step, and for the
-  // writes that outlast a pause, even if the carrier stops dead.
-  claim result >= backlog + lacking + @late_bytes
+  // writes that outlast a pause, even if the carrier stops dead. The equation below covers this,
+  // but it repeats the code, so one mistake in the formula could be in both.
   claim every sample in @filling.samples {
     result >= backlog + lacking + sample.bytes + @late_bytes
   }

@@ -116,17 +116,20 @@ pub fn Ledger.record(edit self, scan: Scan) -> Flow {
   spec missing = bytes_unseen((old @files).entry_list(), scan)
   spec reclassified = bytes_reclassified(old @files, scan.files.entry_list())
 
+  // Each file adds just its own growth to production, and its own loss to drainage, whatever the
+  // other files did. A rename only alters `changed` and `is_ignored`, so it adds to neither.
+  claim result.produced == gained
+  claim result.drained == lost + if scan.is_complete { missing } else { 0 }
+
+  // Those totals cover the next two claims. They stay because they give SPEC.md's rule on renames
+  // without `bytes_gained` and `bytes_lost`, which follow the loop and could share its mistakes.
+  //
   // Nothing counts as production unless a file is new or has grown.
   claim if nothing_was_added { result.produced == 0 }
 
   // Nothing counts as drainage unless a file has shrunk, has been replaced, or is missing from a
   // complete scan.
   claim if nothing_was_removed { result.drained == 0 }
-
-  // Each file adds just its own growth to production, and its own loss to drainage, whatever the
-  // other files did. A rename only alters `changed` and `is_ignored`, so it adds to neither.
-  claim result.produced == gained
-  claim result.drained == lost + if scan.is_complete { missing } else { 0 }
 
   // However large the ignored files are or grow, they give no reason for a pause.
   claim if only_ignored_files_grew { result.produced == 0 and @backlog <= old @backlog }
