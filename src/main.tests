@@ -39,9 +39,10 @@ fn rename(from: Path, to: Path) {
 }
 
 // Makes the next scan incomplete, by ending its watch on the staging folder.
-fn lose_changes() {
-  Watch.add.answer_next(:ok(7777))
-  Watch.read.answer_next(:ok([unix.Change { id: 7777, kind: :watch_ended }]))
+fn spoil_next_scan() {
+  id = 7777  // The fake's own ids are small.
+  Watch.add.answer_next(:ok(id))
+  Watch.read.answer_next(:ok([unix.Change { id, kind: :watch_ended }]))
 }
 
 test "the converter gets its arguments, and its output and exit code pass through" {
@@ -181,7 +182,7 @@ test "the converter is held while the folder can't be scanned" {
 
 test "an incomplete scan doesn't start the converter" {
   with_tool(() => {
-    lose_changes()
+    spoil_next_scan()
     process = start_run(2s)
     expect not Exec.calls.any(words => words[0] == "convert")
     pass(1s)
@@ -197,7 +198,7 @@ test "an incomplete scan doesn't end a pause, however little it saw" {
     stage("a", 2000)
     pass(1s)
     stage("a", 1)
-    lose_changes()
+    spoil_next_scan()
     pass(1s)
     expect process.stderr().contains("paused: backlog 1 B (scan incomplete)")
     expect Exec.signals == [:stop, :stop]
@@ -390,19 +391,20 @@ test "the wrapper only stops itself if no signal that has come asks for anything
 
 type Phase = waiting_to_start | running | paused | held | suspended | canceled
 
-table Notice | signal: unix.SignalKind {
-  usr1       | :usr1
-  usr2       | :usr2
-  alarm      | :alrm
-  cpu_time   | :xcpu
+// This isn't the program's own list, which could have lost one.
+table Warning | signal: unix.SignalKind {
+  usr1        | :usr1
+  usr2        | :usr2
+  alarm       | :alrm
+  cpu_time    | :xcpu
 }
 
 // The Bool says whether the signal has a moment to itself, or piles up with the next one.
-type Notices = List<(Notice, Bool)> where it.size <= 5
+type Warnings = List<(Warning, Bool)> where it.size <= 5
 
 test "whenever warnings come, they go to the converter's first process and change nothing else" (
   phase: Phase,
-  notices: Notices,
+  warnings: Warnings,
 ) {
   with_tool(() => {
     Exec.register("convert", Script { code: 7, steps: [:sleep(8s)], ignores_signals: true })
@@ -414,8 +416,8 @@ test "whenever warnings come, they go to the converter's first process and chang
     pass(1s)
     if phase is :suspended { process.signal(:tstp) }
     if phase is :canceled { process.signal(:term) }
-    for (notice, is_alone) in notices {
-      process.signal(notice.signal)
+    for (warning, is_alone) in warnings {
+      process.signal(warning.signal)
       if is_alone { pass(100ms) }
     }
 
@@ -435,9 +437,9 @@ test "whenever warnings come, they go to the converter's first process and chang
 
     // The system merges a signal with the same one that's still waiting.
     sent = Exec.signal.calls.filter(call => not call.args.group).map(call => call.args.kind)
-    due = if phase is :waiting_to_start { [] } else { notices.map(notice => notice.0.signal) }
+    due = if phase is :waiting_to_start { [] } else { warnings.map(warning => warning.0.signal) }
     expect Set.of(sent) == Set.of(due) and sent.size <= due.size
-    if notices.all(notice => notice.1) and phase is not :suspended { expect sent == due }
+    if warnings.all(warning => warning.1) and phase is not :suspended { expect sent == due }
   })
 }
 
@@ -537,7 +539,7 @@ test "an unfinished file that an incomplete scan misses stays as it was last see
     process = start_run(1h, "--verbose {parts}")
     remove_file("stage/missed.part")
     rename("stage/seen.part", "stage/seen.fits")
-    lose_changes()
+    spoil_next_scan()
     pass(1s)
     expect last_line(process).ends_with(", unfinished 10 B")
     pass(1s)
@@ -639,12 +641,12 @@ test "a stuck run says so once in each pause, which goes on until the piece is c
 
       // The scan that starts the pause didn't begin in it, and the next one is incomplete.
       pass(1s)
-      lose_changes()
+      spoil_next_scan()
       pass(1s)
       expect is_stopped() and process.stderr().count(line) == pause
       pass(1s)
       expect process.stderr().ends_with(line)
-      lose_changes()
+      spoil_next_scan()
       remove_file("stage/b.fits")
       pass(10s)
       expect is_stopped() and process.stderr().count(line) == pause + 1
@@ -851,7 +853,7 @@ test "a file stays in the backlog and its piece, at its old size, until it's kno
     process = start_run(1h, "--verbose {logs} {parts}")
     rename("stage/a.part", "stage/a.log")
     stage("a.log", 5000)
-    lose_changes()
+    spoil_next_scan()
     pass(1s)
     expect last_line(process).contains("running: backlog 10 B (scan incomplete), projected 10 B,")
     expect last_line(process).ends_with(", unfinished 10 B")
@@ -1086,7 +1088,7 @@ fn ModelWrapper.scan(edit self, folder: ModelFolder, visibility: Visibility) {
 }
 
 fn pass_second(visibility: Visibility) {
-  if visibility is :incomplete { lose_changes() }
+  if visibility is :incomplete { spoil_next_scan() }
   if visibility is :unreadable { rename("stage", "away") }
   pass(1s)
   if visibility is :unreadable { rename("away", "stage") }
