@@ -1,4 +1,5 @@
-// These tests run the real main on a simulated machine. The scripts in test/ use real processes.
+// These tests, and those in runs/, run the real main on a simulated machine. The scripts in test/
+// use real processes.
 import exec { Script }
 import file_details
 import io
@@ -13,36 +14,47 @@ import server/scenarios {
 
 with scenarios
 
-const marks = "--folder stage --high 1000 --low 500"
+pub const marks = "--folder stage --high 1000 --low 500"
 
-fn with_tool(scene: fn()) {
+pub fn with_tool(scene: fn()) {
   // A real read of changes that are already queued returns at once. By default a fake one is late.
   sim.set_max_delay(0ms)
   scenarios.run(main, autostart: false, files: [("stage/.keep", ""), ("/proc/1/stat", "")], scene)
 }
 
 // Starts a run that scans once a second, and returns halfway to its second scan.
-fn start_run(length: Duration, options: Str = "") -> HostProcess {
+pub fn start_run(length: Duration, options: Str = "") -> HostProcess {
   Exec.register("convert", Script { steps: [:sleep(length)] })
   process = start_command("{marks} --interval 1s {options} convert")
   pass(500ms)
   process
 }
 
-fn pass(time: Duration) { _ = tasks.sleep(time) }
-fn stage(name: Str, size: Size) { write_file("stage/{name}", List.filled(size, u8(0))) }
-fn is_stopped() -> Bool { Exec.signals.last() == :stop }
+pub fn pass(time: Duration) { _ = tasks.sleep(time) }
+pub fn stage(name: Str, size: Size) { write_file("stage/{name}", List.filled(size, u8(0))) }
+pub fn is_stopped() -> Bool { Exec.signals.last() == :stop }
+pub fn last_line(process: HostProcess) -> Text { process.stderr().lines().last() else "" }
 
 // A sync would take time, and shift the scans against the test's clock.
-fn rename(from: Path, to: Path) {
+pub fn rename(from: Path, to: Path) {
   main_host().run_function(() => io.rename(from, to, durable: false) catch e { panic("{e}") })
 }
 
 // Makes the next scan incomplete, by ending its watch on the staging folder.
-fn spoil_next_scan() {
+pub fn spoil_next_scan() {
   id = 7777  // The fake's own ids are small.
   Watch.add.answer_next(:ok(id))
   Watch.read.answer_next(:ok([unix.Change { id, kind: :watch_ended }]))
+}
+
+pub type Visibility = whole | incomplete | unreadable
+
+// Lets the next scan happen, and go this way.
+pub fn pass_second(visibility: Visibility) {
+  if visibility is :incomplete { spoil_next_scan() }
+  if visibility is :unreadable { rename("stage", "away") }
+  pass(1s)
+  if visibility is :unreadable { rename("away", "stage") }
 }
 
 test "the converter gets its arguments, and its output and exit code pass through" {
@@ -78,8 +90,6 @@ test "the converter is paused ahead of the high mark, and resumed below the low 
       """
   })
 }
-
-fn last_line(process: HostProcess) -> Text { process.stderr().lines().last() else "" }
 
 test "a burst is allowed for until it leaves the window" {
   with_tool(() => {
@@ -900,355 +910,5 @@ test "a pattern to ignore is refused just as one for unfinished files is" {
     outcome = run_command("{marks} {logs} --ignore={source} convert")
     expect outcome.exit_code == 125 and Exec.calls.is_empty()
     expect outcome.stderr.contains("--ignore has to be a shell pattern")
-  })
-}
-
-// The rest compares the whole program with a plain model, which is written from README.md.
-
-type Name = Int where 0 <= it < 4
-type Length = Int where 0 <= it <= 700
-type Deed = write(Name, Length) | remove(Name) | move(from: Name, to: Name) | rename_folder
-type Deeds = List<Deed> where it.size <= 4
-type Visibility = whole | incomplete | unreadable
-
-// What other programs do in one second, and how the scan at its end goes.
-data Second { deeds: Deeds, scan: Visibility }
-type Seconds = List<Second> where it.size <= 16
-
-// The folder as it really is. This disk has no birth times, so a file is known by its inode alone.
-data ModelFile { inode: Int, size: Int }
-
-type ModelFolder {
-  files: Map<Name, ModelFile> = Map(),
-  subfolder: Int = 0,
-  ignored_names: List<Text> = [],  // of files and subfolders
-}
-
-fn ModelFolder.path(self, name: Name) -> Path {
-  if name < 2 { "stage/{name}" } else { "stage/sub{@subfolder}/{name}" }
-}
-
-const model_patterns = "--unfinished 1 --unfinished 3 --unfinished sub*[13579]"
-
-fn ModelFolder.is_ignored(self, name: Name) -> Bool {
-  @ignored_names.has("{name}") or (name >= 2 and @ignored_names.has("sub{@subfolder}"))
-}
-
-// The total size of the files that aren't ignored.
-fn ModelFolder.usage(self) -> Int {
-  @files.map((name, file) => if @is_ignored(name) { 0 } else { file.size }).sum()
-}
-
-// Under those patterns, the subfolder is a piece after every other rename. Its id is -1.
-fn ModelFolder.piece(self, name: Name, file: ModelFile) -> Int? {
-  if @is_ignored(name) { return none }
-  if name >= 2 and @subfolder % 2 == 1 { -1 } else if name is 1 | 3 { file.inode } else { none }
-}
-
-// Creates the file if it's missing, and returns its inode.
-fn resize(path: Path, size: Size) -> Int {
-  main_host()
-    .run_function(
-      () => {
-        file = io.open_to_write(path, durable: false)
-        file.resize(size)
-        file_details.metadata_of(file).inode
-      } catch e {
-        panic("{e}")
-      }
-    )
-}
-
-// Does it on the simulated machine too.
-fn ModelFolder.apply(edit self, deed: Deed) {
-  match deed {
-    :write(name, size) => @files[name] = ModelFile { inode: resize(@path(name), size), size }
-    :remove(name) => if @files.swap_remove(name) is not none { remove_file(@path(name).display()) }
-    :move(from, to) => if @files.swap_remove(from) is some(file) {
-      rename(@path(from), @path(to))
-      @files[to] = file
-    }
-    :rename_folder => {
-      rename("stage/sub{@subfolder}", "stage/sub{@subfolder + 1}")
-      @subfolder += 1
-    }
-  }
-}
-
-// The wrapper, with a window of 3 s and a lookahead of 2 s. A sample is its seconds and its bytes.
-type ModelWrapper {
-  sizes: Map<Int, Int> = Map(),  // by inode
-  fills: List<(Int, Int)> = [],
-  drains: List<(Int, Int)> = [],
-  late: Int = 0,
-  was_running: Bool = false,
-  unscanned_seconds: Int = 0,
-  is_paused: Bool = false,
-  is_held: Bool = false,
-  produced: Int = 0,
-  drained: Int = 0,
-  peak: Int = 0,
-  piece_size: Int? = none,
-  pieces: Map<Int, Int?> = Map(),  // by inode
-  leftovers: Set<Int> = Set(),     // the inodes that were there at the start, and haven't grown
-  ignored: Set<Int> = Set(),       // by inode
-}
-
-fn ModelWrapper.is_stopped(self) -> Bool { @is_paused or @is_held }
-
-fn ModelWrapper.backlog(self) -> Int {
-  @sizes.map((inode, size) => if @ignored.has(inode) { 0 } else { size }).sum()
-}
-
-fn in_window(samples: [(Int, Int)]) -> List<(Int, Int)> {
-  var recent = List<(Int, Int)>()
-  for sample in reverse samples {
-    if recent.sum(kept => kept.0) < 3 { recent.push(sample) }
-  }
-
-  recent
-}
-
-fn rate(samples: [(Int, Int)]) -> Int {
-  recent = in_window(samples)
-  if recent.is_empty() { 0 } else { recent.sum(kept => kept.1) / recent.sum(kept => kept.0) }
-}
-
-fn ModelWrapper.projected(self) -> Int {
-  largest_step = in_window(@fills).map(kept => kept.1).max() else 0
-  lookahead = if @piece_size is not none and @unfinished() >= 500 { 0 } else { 2 }
-  @backlog() + @lacking() + largest_step + @late + lookahead * max(rate(@fills) - rate(@drains), 0)
-}
-
-fn ModelWrapper.unfinished(self) -> Int {
-  @sizes.map((inode, size) => if @piece(inode) is none { 0 } else { size }).sum()
-}
-
-fn ModelWrapper.piece(self, inode: Int) -> Int? { @pieces.get(inode) else panic("never seen") }
-
-fn ModelWrapper.lacking(self) -> Int {
-  full_size = @piece_size else return 0
-  Set.of(@sizes.keys().filter_map(inode => @piece(inode))).keys().sum(piece => {
-    files = @sizes.entry_list().filter(file => @piece(file.key) == piece)
-    is_leftover = files.all(file => @leftovers.has(file.key))
-    if is_leftover { 0 } else { max(full_size - files.sum(file => file.value), 0) }
-  })
-}
-
-fn ModelWrapper.scan(edit self, folder: ModelFolder, visibility: Visibility) {
-  @unscanned_seconds += 1
-  if visibility is :unreadable {
-    @is_held = true
-    return
-  }
-
-  var sizes = if visibility is :whole { Map<Int, Int>() } else { copy @sizes }
-  var ignored = if visibility is :whole { Set<Int>() } else { copy @ignored }
-  for name, file in folder.files {
-    was_counted = @sizes.has(file.inode) and not @ignored.has(file.inode)
-    if folder.is_ignored(name) and was_counted and visibility is :incomplete { continue }
-    sizes[file.inode] = file.size
-    @pieces[file.inode] = folder.piece(name, file)
-    if folder.is_ignored(name) {
-      ignored.add(file.inode)
-    } else {
-      _ = ignored.swap_remove(file.inode)
-    }
-  }
-
-  inodes = Set.of(sizes.keys() + @sizes.keys()).difference(ignored.union(@ignored))
-  changes = inodes.map(inode => (sizes.get(inode) else 0) - (@sizes.get(inode) else 0))
-  produced = changes.sum(change => max(change, 0))
-  drained = changes.sum(change => max(-change, 0))
-  @leftovers = Set.of(@leftovers.keys().filter(inode => {
-    sizes.get(inode) is some(size) and @sizes.get(inode) is some(earlier) and size <= earlier
-  }))
-
-  @sizes = sizes
-  @ignored = ignored
-  @produced += produced
-  @drained += drained
-  @peak = max(@peak, @backlog())
-
-  seconds = replace(edit @unscanned_seconds, 0)
-  @drains.push((seconds, drained))
-  if @is_stopped() {
-    @late = produced + if @was_running { 0 } else { @late }
-  } else {
-    @fills.push((seconds, produced))
-  }
-
-  @was_running = not @is_stopped()
-  @is_held = false
-  @is_paused = if @is_paused {
-    visibility is :incomplete or @backlog() >= 500
-  } else {
-    @projected() > 1000
-  }
-}
-
-fn pass_second(visibility: Visibility) {
-  if visibility is :incomplete { spoil_next_scan() }
-  if visibility is :unreadable { rename("stage", "away") }
-  pass(1s)
-  if visibility is :unreadable { rename("away", "stage") }
-}
-
-test "the pauses and the report agree with a plain model" (seconds: Seconds) {
-  with_tool(() => {
-    write_file("stage/sub0/.keep", "")
-    process = start_run(1h, "--window 3s --verbose")
-    var folder = ModelFolder {}, model = ModelWrapper {}, half_seconds_lost = 0, pauses = 0
-    for second in seconds {
-      for deed in second.deeds { folder.apply(deed) }
-      (was_paused, was_stopped) = (model.is_paused, is_stopped())
-      pass_second(second.scan)
-      model.scan(folder, second.scan)
-      expect is_stopped() == model.is_stopped()
-      if second.scan is not :unreadable {
-        expect last_line(process).contains("projected {sizes.show(model.projected())},")
-      }
-
-      // The harms, which only depend on what's really in the folder.
-      usage = folder.files.values().sum(file => file.size)
-      if usage > 1000 or (was_paused and usage >= 500) { expect is_stopped() }
-
-      half_seconds_lost += [was_stopped, is_stopped()].count(stopped => stopped)
-      if is_stopped() and not was_stopped { pauses += 1 }
-    }
-
-    process.signal(:term)
-    expect process.wait_for_exit(1s) == 143
-    model.scan(folder, :whole)
-    report = process.stderr().lines().last_items(6).join("\n")
-    lost = (F64(half_seconds_lost) / 2).to_fixed(2)
-    for line in [
-      "time lost: {lost} s of {seconds.size}.50 s, in {pauses} pause",
-      "largest overshoot: {max(model.peak - 1000, 0)} bytes",
-      "peak backlog: {model.peak} bytes",
-      "final backlog: {model.backlog()} bytes",
-      "produced: {model.produced} bytes",
-      "drained: {model.drained} bytes",
-    ] {
-      expect report.contains(line)
-    }
-
-    for name, file in folder.files {
-      expect read_file_bytes(folder.path(name).display())?.size == file.size
-    }
-  })
-}
-
-type Leftovers = List<(Name, Step)> where it.size <= 4
-type Patience = Int where 0 <= it <= 3
-
-test "pieces, stuck runs and giving up agree with the plain model" (
-  leftovers: Leftovers,
-  piece_size: Length,
-  patience: Patience?,
-  seconds: Seconds,
-) {
-  compare_with_model(leftovers, piece_size, patience, seconds, ignored_names: [])
-}
-
-type Names = List<Name> where it.size <= 2
-
-test "ignored files agree with the plain model" (
-  file: Name,
-  subfolders: Names,
-  leftovers: Leftovers,
-  piece_size: Length,
-  patience: Patience?,
-  seconds: Seconds,
-) {
-  ignored_names = subfolders.map(number => "sub{number}") + ["{file}"]
-  compare_with_model(leftovers, piece_size, patience, seconds, ignored_names)
-}
-
-fn compare_with_model(
-  leftovers: Leftovers,
-  piece_size: Length,
-  patience: Patience?,
-  seconds: Seconds,
-  ignored_names: [Text],
-) {
-  with_tool(() => {
-    write_file("stage/sub0/.keep", "")
-    remove_file("stage/sub0/.keep")
-    var folder = ModelFolder { ignored_names }
-    var model = ModelWrapper {}
-    var options = "--window 3s -v {model_patterns}"
-    if piece_size > 0 {
-      options.add(" --piece-size {piece_size}")
-      model.piece_size = piece_size
-    }
-
-    if patience is some(time) { options.add(" --give-up {time}s") }
-    for name in ignored_names { options.add(" --ignore {name}") }
-    for (name, size) in leftovers { folder.apply(:write(name, size)) }
-    for name, file in folder.files {
-      model.sizes[file.inode] = file.size
-      model.pieces[file.inode] = folder.piece(name, file)
-      model.leftovers.add(file.inode)
-      if folder.is_ignored(name) { model.ignored.add(file.inode) }
-    }
-
-    model.peak = model.backlog()
-    process = start_run(1h, options)
-    var peak = model.unfinished()
-    var stuck_scans = 0
-    var stuck_pauses = 0
-    var is_logged = false
-    var exit_code = 143
-
-    // Random seconds are seldom quiet for long enough to give up.
-    quiet = List.filled(patience else 1, Second { deeds: [], scan: :whole })
-    for second in seconds.flat_map(busy => quiet + [busy]) + quiet {
-      for deed in second.deeds { folder.apply(deed) }
-      was_paused = model.is_paused
-      pass_second(second.scan)
-      model.scan(folder, second.scan)
-      peak = max(peak, model.unfinished())
-      is_stuck = was_paused and second.scan is :whole and model.unfinished() >= 500
-      stuck_scans = if is_stuck { stuck_scans + 1 } else { 0 }
-      if is_stuck and not is_logged { stuck_pauses += 1 }
-      is_logged = model.is_paused and (is_logged or is_stuck)
-      expect process.stderr().count("stuck: ") == stuck_pauses
-      if second.scan is not :unreadable {
-        line = process.stderr().lines().last_where(logged => logged.contains("filling")) else ""
-        expect line.contains("projected {sizes.show(model.projected())},")
-        expect line.ends_with(", unfinished {sizes.show(model.unfinished())}")
-      }
-
-      // The harms, which only depend on what's really in the folder.
-      has_given_up = process.stderr().contains("gave up")
-      usage = folder.usage()
-      unfinished = folder.files.map((name, file) => if folder.piece(name, file) is none {
-        0
-      } else {
-        file.size
-      })
-
-      if has_given_up { expect was_paused and unfinished.sum() >= 500 }
-      if usage > 1000 or (was_paused and usage >= 500) { expect is_stopped() or has_given_up }
-      if was_paused and usage < 500 and second.scan is :whole { expect not is_stopped() }
-
-      expect has_given_up == (patience is some(time) and stuck_scans > time)
-      if has_given_up {
-        exit_code = 124
-        break
-      }
-
-      expect is_stopped() == model.is_stopped()
-    }
-
-    if exit_code == 143 { process.signal(:term) }
-    expect process.wait_for_exit(1s) == exit_code
-    model.scan(folder, :whole)
-    expect process.stderr().contains("produced: {model.produced} bytes")
-    expect process.stderr().contains("drained: {model.drained} bytes")
-    expect process.stderr().contains("peak backlog: {model.peak} bytes")
-    expect process.stderr().contains("final backlog: {folder.usage()} bytes")
-    expect last_line(process).contains("peak unfinished: {max(peak, model.unfinished())} bytes")
   })
 }
