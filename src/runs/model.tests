@@ -15,7 +15,8 @@ pub data ModelFile { inode: Int, size: Int }
 pub data ModelFolder {
   files: Map<Name, ModelFile> = Map(),
   subfolder: Int = 0,
-  ignored_names: List<Text> = [],  // of files and subfolders
+  has_pieces: Bool,           // whether the run is given `model_patterns`
+  ignored_names: List<Text>,  // of files and subfolders
 }
 
 pub fn ModelFolder.path(self, name: Name) -> Path {
@@ -24,7 +25,7 @@ pub fn ModelFolder.path(self, name: Name) -> Path {
 
 pub const model_patterns = "--unfinished 1 --unfinished 3 --unfinished sub*[13579]"
 
-pub fn ModelFolder.is_ignored(self, name: Name) -> Bool {
+fn ModelFolder.is_ignored(self, name: Name) -> Bool {
   @ignored_names.has("{name}") or (name >= 2 and @ignored_names.has("sub{@subfolder}"))
 }
 
@@ -34,9 +35,13 @@ pub fn ModelFolder.usage(self) -> Int {
 }
 
 // Under those patterns, the subfolder is a piece after every other rename. Its id is -1.
-pub fn ModelFolder.piece(self, name: Name, file: ModelFile) -> Int? {
-  if @is_ignored(name) { return none }
+fn ModelFolder.piece(self, name: Name, file: ModelFile) -> Int? {
+  if not @has_pieces or @is_ignored(name) { return none }
   if name >= 2 and @subfolder % 2 == 1 { -1 } else if name is 1 | 3 { file.inode } else { none }
+}
+
+pub fn ModelFolder.unfinished(self) -> Int {
+  @files.map((name, file) => if @piece(name, file) is none { 0 } else { file.size }).sum()
 }
 
 // Creates the file if it's missing, and returns its inode.
@@ -71,6 +76,8 @@ pub fn ModelFolder.apply(edit self, deed: Deed) {
 
 // The wrapper, with a window of 3 s and a lookahead of 2 s. A sample is its seconds and its bytes.
 pub data ModelWrapper {
+  piece_size: Int?,
+  patience: Int?,                // the seconds of --give-up
   sizes: Map<Int, Int> = Map(),  // by inode
   fills: List<(Int, Int)> = [],
   drains: List<(Int, Int)> = [],
@@ -82,11 +89,34 @@ pub data ModelWrapper {
   produced: Int = 0,
   drained: Int = 0,
   peak: Int = 0,
-  piece_size: Int? = none,
+  peak_unfinished: Int = 0,
   pieces: Map<Int, Int?> = Map(),  // by inode
   leftovers: Set<Int> = Set(),     // the inodes that were there at the start, and haven't grown
   ignored: Set<Int> = Set(),       // by inode
+  stuck_scans: Int = 0,            // in a row
+  stuck_pauses: Int = 0,
+  is_this_pause_stuck: Bool = false,
+  pauses: Int = 0,
+  half_seconds: Int = 1,  // A test's seconds begin halfway between two scans.
+  half_seconds_lost: Int = 0,
 }
+
+// Returns the wrapper as it is once its first scan has started the converter.
+pub fn ModelWrapper.start(folder: ModelFolder, piece_size: Int?, patience: Int?) -> ModelWrapper {
+  var wrapper = ModelWrapper { piece_size, patience }
+  for name, file in folder.files {
+    wrapper.sizes[file.inode] = file.size
+    wrapper.pieces[file.inode] = folder.piece(name, file)
+    wrapper.leftovers.add(file.inode)
+    if folder.is_ignored(name) { wrapper.ignored.add(file.inode) }
+  }
+
+  wrapper.peak = wrapper.backlog()
+  wrapper.peak_unfinished = wrapper.unfinished()
+  wrapper
+}
+
+pub fn ModelWrapper.has_given_up(self) -> Bool { @patience is some(time) and @stuck_scans > time }
 
 pub fn ModelWrapper.is_stopped(self) -> Bool { @is_paused or @is_held }
 
@@ -163,6 +193,7 @@ pub fn ModelWrapper.scan(edit self, folder: ModelFolder, visibility: Visibility)
   @produced += produced
   @drained += drained
   @peak = max(@peak, @backlog())
+  @peak_unfinished = max(@peak_unfinished, @unfinished())
 
   seconds = replace(edit @unscanned_seconds, 0)
   @drains.push((seconds, drained))
@@ -180,3 +211,36 @@ pub fn ModelWrapper.scan(edit self, folder: ModelFolder, visibility: Visibility)
     @projected() > 1000
   }
 }
+
+// Lets a second pass, with a scan in the middle of it. Giving up ends the run at that scan.
+pub fn ModelWrapper.pass_second(edit self, folder: ModelFolder, visibility: Visibility) {
+  (was_paused, was_stopped) = (@is_paused, @is_stopped())
+  @scan(folder, visibility)
+
+  is_stuck = was_paused and visibility is :whole and @unfinished() >= 500
+  @stuck_scans = if is_stuck { @stuck_scans + 1 } else { 0 }
+  if is_stuck and not @is_this_pause_stuck { @stuck_pauses += 1 }
+  @is_this_pause_stuck = @is_paused and (@is_this_pause_stuck or is_stuck)
+
+  halves: List<Bool> = if @has_given_up() { [was_stopped] } else { [was_stopped, @is_stopped()] }
+  @half_seconds += halves.size
+  @half_seconds_lost += halves.count(is_lost => is_lost)
+  if @is_stopped() and not was_stopped { @pauses += 1 }
+}
+
+// How each line of the report begins.
+pub fn ModelWrapper.report(self, has_pieces: Bool) -> List<Text> {
+  var lines: List<Text> = [
+    "time lost: {in_seconds(@half_seconds_lost)} of {in_seconds(@half_seconds)}, in {@pauses} pause",
+    "largest overshoot: {max(@peak - 1000, 0)} bytes",
+    "peak backlog: {@peak} bytes",
+    "final backlog: {@backlog()} bytes",
+    "produced: {@produced} bytes",
+    "drained: {@drained} bytes",
+  ]
+
+  if has_pieces { lines.push("peak unfinished: {@peak_unfinished} bytes") }
+  lines
+}
+
+fn in_seconds(halves: Int) -> Text { "{(F64(halves) / 2).to_fixed(2)} s" }
