@@ -9,21 +9,14 @@ import time
 
 sys.dont_write_bytecode = True
 sys.path.insert(0, os.path.dirname(os.path.abspath(__file__)))
-from harness import Run, case, read_pid, stage, wait_until
+from harness import MARKS, Run, case, idle, read_pid, stage, start_idle, wait_until
 
 KIB = 1024
 NO_LIMIT = "--high 1P --low 1T --interval 1ms --verbose"
-IDLE = ("sh", "-c", "echo $$ > idle.pid; exec sleep 100")
 
 
 def python(source):
     return (sys.executable, "-c", source)
-
-
-def start_idle(options=NO_LIMIT):
-    run = Run(options, *IDLE)
-    read_pid("idle")
-    return run
 
 
 def wait_for_fresh_scan(run):
@@ -67,7 +60,7 @@ def a_storm_of_renames_is_neither_production_nor_drainage():
         stage(f"m/{number}", 1)
     for name in ("one", "two", "set/three"):
         stage(name, 1000)
-    run = start_idle()
+    run, _ = start_idle(NO_LIMIT)
 
     paths, numbers = ["stage/one", "stage/two", "stage/set"], itertools.count()
     for pause in (0, 0.0002):
@@ -92,7 +85,7 @@ def a_storm_of_renames_is_neither_production_nor_drainage():
 @case
 def a_new_file_in_an_old_inode_is_production():
     stage("old", 5000)
-    run = start_idle()
+    run, _ = start_idle(NO_LIMIT)
     time.sleep(0.05)
     os.remove("stage/old")
     stage("new", 3000)
@@ -112,7 +105,7 @@ def staged_files_are_left_as_they_were():
     os.mkfifo("stage/pipe")
     os.symlink("/", "stage/link")
     before = snapshot()
-    run = start_idle()
+    run, _ = start_idle(NO_LIMIT)
     wait_for_fresh_scan(run)
     run.cancel()
     assert snapshot() == before and run.reported("peak backlog") == 730
@@ -163,7 +156,7 @@ def a_pause_ends_in_a_tree_with_more_folders_than_inotify_can_queue():
     for number in range(count):
         os.makedirs(f"stage/{number // 100}/{number}")
     stage("old", 2000)
-    run = Run("--high 1000 --low 500 --interval 1ms", "true")
+    run = Run(f"{MARKS} --interval 1ms", "true")
     wait_until(lambda: "paused" in run.log())
     os.remove("stage/old")
     wait_until(lambda: "running" in run.log())
@@ -185,7 +178,7 @@ def a_scan_doesnt_wait_for_a_file_that_another_program_holds():
             hold(file, *arguments)
             if not comes_midway:
                 os.rename("held", "stage/held")
-            run = Run("--high 1000 --low 500 --interval 1ms", *IDLE)
+            run = Run(f"{MARKS} --interval 1ms", *idle())
             if comes_midway:
                 wait_until(lambda: "running" in run.log())
                 os.rename("held", "stage/held")
@@ -199,7 +192,7 @@ def a_pause_ends_while_another_program_keeps_writing_in_a_large_folder():
     for number in range(100_000):
         stage(number, 0)
     stage("old", 2000)
-    run = Run("--high 1000 --low 500 --interval 1ms --verbose", "true")
+    run = Run(f"{MARKS} --interval 1ms --verbose", "true")
     wait_until(lambda: "paused" in run.log())
 
     with open("stage/a", "wb") as one, open("stage/b", "wb") as other:

@@ -9,9 +9,9 @@ import time
 
 sys.dont_write_bytecode = True
 sys.path.insert(0, os.path.dirname(os.path.abspath(__file__)))
-from harness import Run, case, check, stage, wait_until, write
+from harness import MARKS, Run, case, check, stage, start_idle, wait_until, write
 
-LOGS = "--high 1000 --low 500 --interval 1ms --ignore *.log"
+LOGS = f"{MARKS} --interval 1ms --ignore *.log"
 
 
 @contextlib.contextmanager
@@ -44,7 +44,7 @@ def a_scan_is_complete_while_logs_are_written():
         head -c 2048 /dev/zero > a.part
         sleep 1.5
         echo not paused""")
-    check("--high 1000 --low 500 --ignore *.log --unfinished *.part --give-up 0s", "sh", "job.sh",
+    check(f"{MARKS} --interval 20ms --ignore *.log --unfinished *.part --give-up 0s", "sh", "job.sh",
           exit_code=124, logs="stuck: unfinished 2.0 KiB, low mark 500 B")
 
 
@@ -88,8 +88,7 @@ def renames_during_a_flood_are_neither_production_nor_drainage():
         stage(f"m/{number}", 0)
     for name in ("one", "two", "set/three"):
         stage(name, 100)
-    run = Run(LOGS, "sleep", "100")
-    wait_until(lambda: "running" in run.log())
+    run, _ = start_idle(LOGS)
 
     paths, numbers = ["stage/one", "stage/two", "stage/set"], itertools.count()
     with flood("stage"):

@@ -7,6 +7,7 @@ import subprocess
 import time
 
 PROGRAM = os.path.abspath(os.environ["PROGRAM"])
+MARKS = "--high 1000 --low 500"
 runs = []
 
 
@@ -29,12 +30,17 @@ def case(function):
         os.chdir("..")
 
 
+def arguments(options, command):
+    """The options are split as a shell would split them, and only the folder is added."""
+    return ["--folder", "stage", *shlex.split(options), *command]
+
+
 class Run:
     """The built program, watching stage/."""
 
     def __init__(self, options, *command, launcher=(PROGRAM,), stderr=None):
         with open("log", "w") as log:
-            words = [*launcher, "--folder", "stage", *options.split(), *command]
+            words = [*launcher, *arguments(options, command)]
             self.process = subprocess.Popen(words, stdin=subprocess.DEVNULL, stderr=stderr or log)
         runs.append(self)
 
@@ -53,12 +59,22 @@ class Run:
         return float(re.search(f"^backpause: {label}: ([0-9.]+) ", self.log(), re.M)[1])
 
 
+def idle(prelude=""):
+    """A converter that does nothing after its prelude, in one process, whose id is in idle.pid."""
+    return ("sh", "-c", f"{prelude}echo $$ > idle.pid; exec sleep 100")
+
+
+def start_idle(options, prelude="", **settings):
+    """Returns the run and the converter's process id, once that has started."""
+    return Run(options, *idle(prelude), **settings), read_pid("idle")
+
+
 def check(options, *command, files={}, exit_code, output="", logs):
     """Stages files of these sizes, and runs the built program to its end."""
     for name, size in files.items():
         os.makedirs(os.path.dirname(f"stage/{name}"), exist_ok=True)
         stage(name, size)
-    words = [PROGRAM, "--folder", "stage", "--interval", "20ms", *shlex.split(options), *command]
+    words = [PROGRAM, *arguments(options, command)]
     run = subprocess.run(words, stdin=subprocess.DEVNULL, capture_output=True, text=True, timeout=20)
     assert (run.returncode, run.stdout) == (exit_code, output) and logs in run.stderr, run
 

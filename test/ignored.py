@@ -7,21 +7,21 @@ import time
 
 sys.dont_write_bytecode = True
 sys.path.insert(0, os.path.dirname(os.path.abspath(__file__)))
-from harness import Run, case, check, stage, wait_until
+from harness import MARKS, Run, case, check, stage, start_idle, wait_until
 
-LOGS = "--high 1000 --low 500 --lookahead 0s --ignore *.log"
+LOGS = f"{MARKS} --interval 20ms --lookahead 0s --ignore *.log"
 
 
 @case
 def a_log_over_the_high_mark_doesnt_delay_the_start():
-    check("--high 10 --low 5 --ignore *.log", "echo", "ran",
+    check("--high 10 --low 5 --interval 20ms --ignore *.log", "echo", "ran",
           files={"run.log": 12}, exit_code=0, output="ran\n", logs="peak backlog: 0 bytes (0 B)")
 
 
 @case
 def whole_names_match_at_any_depth_but_not_the_staging_folders():
     files = {"night/notes/old/a.fits": 5, ".b.log": 2, "c.LOG": 3, "d.log.fits": 4}
-    check("--high 10 --low 5 --ignore *.log --ignore notes --ignore stage", "echo", "ran",
+    check("--high 10 --low 5 --interval 20ms --ignore *.log --ignore notes --ignore stage", "echo", "ran",
           files=files, exit_code=0, output="ran\n", logs="final backlog: 7 bytes (7 B)")
 
 
@@ -46,8 +46,8 @@ def a_file_with_another_name_counts_in_full():
 @case
 def ignoring_wins_over_being_unfinished():
     files = {"set.part/table": 6, "set.part/write.log": 3, "notes/x.part": 4, "b.fits": 5}
-    check("--high 10 --low 5 --ignore *.log --ignore notes --unfinished *.part --give-up 0s", "echo", "ran",
-          files=files, exit_code=124, logs="stuck: unfinished 6 B, low mark 5 B")
+    check("--high 10 --low 5 --interval 20ms --ignore *.log --ignore notes --unfinished *.part --give-up 0s",
+          "echo", "ran", files=files, exit_code=124, logs="stuck: unfinished 6 B, low mark 5 B")
 
 
 @case
@@ -60,7 +60,7 @@ def a_folder_of_ignored_files_isnt_a_piece():
 
 @case
 def a_pattern_with_a_slash_is_refused():
-    check("--high 1000 --low 500 --lookahead 0s --ignore logs/*", "echo", "ran",
+    check(f"{MARKS} --interval 20ms --lookahead 0s --ignore logs/*", "echo", "ran",
           exit_code=125, logs="--ignore has to be a shell pattern")
 
 
@@ -93,8 +93,7 @@ def a_storm_of_renames_to_and_from_ignored_names_is_neither_production_nor_drain
         stage(f"m/{number}", 1)
     for name in ("one", "two", "set/three"):
         stage(name, 1000)
-    run = Run("--high 1P --low 1T --interval 1ms -v --ignore *.log --ignore notes", "sleep", "100")
-    wait_until(lambda: "running" in run.log())
+    run, _ = start_idle("--high 1P --low 1T --interval 1ms -v --ignore *.log --ignore notes")
 
     paths, numbers = ["stage/one", "stage/two", "stage/set"], itertools.count()
     for pause in (0, 0.0002):
@@ -150,7 +149,7 @@ def a_pause_ends_while_logs_keep_growing():
     for number in range(20_000):
         stage(f"{number}.log", 1 << 30)
     stage("old", 2000)
-    run = Run("--high 1000 --low 500 --interval 1ms --ignore *.log", "true")
+    run = Run(f"{MARKS} --interval 1ms --ignore *.log", "true")
     wait_until(lambda: "paused" in run.log())
 
     # Writes that alternate between two files each take a place in inotify's queue.

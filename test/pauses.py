@@ -9,9 +9,7 @@ import sys
 
 sys.dont_write_bytecode = True
 sys.path.insert(0, os.path.dirname(os.path.abspath(__file__)))
-from harness import Run, case, check, stage, wait_until, write
-
-MARKS = "--high 1000 --low 500"
+from harness import MARKS, Run, case, check, stage, wait_until, write
 
 
 @case
@@ -93,4 +91,5 @@ def a_parent_that_stops_itself_long_after_the_pause_is_continued_too():
         for _ in range(2):
             os.kill(os.getpid(), signal.SIGSTOP)
         os.kill(child, signal.SIGKILL)"""
-    check(f"{MARKS} --lookahead 1h --window 1ms", sys.executable, "-c", parent, exit_code=0, logs="in 1 pause")
+    check(f"{MARKS} --interval 20ms --lookahead 1h --window 1ms", sys.executable, "-c", parent,
+          exit_code=0, logs="in 1 pause")
