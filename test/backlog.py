@@ -9,7 +9,9 @@ import time
 
 sys.dont_write_bytecode = True
 sys.path.insert(0, os.path.dirname(os.path.abspath(__file__)))
-from harness import MARKS, Run, case, idle, read_pid, stage, start_idle, wait_until
+from harness import (
+    MARKS, Run, case, idle, make_folders, read_pid, stage, stage_many, stage_movers, start_idle, storm, wait_until,
+)
 
 KIB = 1024
 NO_LIMIT = "--high 1P --low 1T --interval 1ms --verbose"
@@ -54,29 +56,11 @@ def a_slow_carrier_keeps_the_folder_under_the_high_mark():
 @case
 def a_storm_of_renames_is_neither_production_nor_drainage():
     folders = ["stage/a", "stage/m/deep", "stage/z"]
-    for folder in folders + ["stage/set"]:
-        os.makedirs(folder)
-    for number in range(300):
-        stage(f"m/{number}", 1)
-    for name in ("one", "two", "set/three"):
-        stage(name, 1000)
+    make_folders(folders)
+    stage_many("m/{}", 300, 1)
+    movers = stage_movers(1000)
     run, _ = start_idle(NO_LIMIT)
-
-    paths, numbers = ["stage/one", "stage/two", "stage/set"], itertools.count()
-    for pause in (0, 0.0002):
-        deadline = time.monotonic() + 2
-        while time.monotonic() < deadline:
-            number = next(numbers)
-            mover, target = number % 3, f"{folders[number // 3 % 3]}/moved-{number}"
-            if mover == 1:
-                os.link(paths[mover], target)
-                os.remove(paths[mover])
-            else:
-                os.rename(paths[mover], target)
-            paths[mover] = target
-            if pause:
-                time.sleep(pause)
-
+    storm(movers, lambda number: f"{folders[number // 3 % 3]}/moved-{number}", relinked="stage/two")
     run.cancel()
     assert run.reported("produced") == 0 and run.reported("drained") == 0
     assert run.reported("peak backlog") == 3300 and run.reported("time lost") == 0

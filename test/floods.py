@@ -1,7 +1,6 @@
 #!/usr/bin/env python3
 """Runs the built program while files in the folder are written faster than inotify can report."""
 import contextlib
-import itertools
 import os
 import subprocess
 import sys
@@ -9,7 +8,9 @@ import time
 
 sys.dont_write_bytecode = True
 sys.path.insert(0, os.path.dirname(os.path.abspath(__file__)))
-from harness import MARKS, Run, case, check, stage, start_idle, wait_until, write
+from harness import (
+    MARKS, Run, case, check, make_folders, stage, stage_many, stage_movers, start_idle, storm, wait_until, write,
+)
 
 LOGS = f"{MARKS} --interval 1ms --ignore *.log"
 
@@ -28,12 +29,6 @@ def flood(folder):
             writer.wait()
 
 
-def stage_empty_files(folder):
-    os.makedirs(f"stage/{folder}", exist_ok=True)
-    for number in range(20_000):
-        stage(f"{folder}/{number}.fits", 0)
-
-
 @case
 def a_scan_is_complete_while_logs_are_written():
     write("job.sh", """
@@ -50,7 +45,7 @@ def a_scan_is_complete_while_logs_are_written():
 
 @case
 def a_run_starts_and_its_pause_ends_while_logs_are_written():
-    stage_empty_files(".")
+    stage_many("{}.fits", 20_000, 0)
     stage("old", 2000)
     with flood("stage"):
         run = Run(LOGS, "true")
@@ -61,7 +56,7 @@ def a_run_starts_and_its_pause_ends_while_logs_are_written():
 
 @case
 def a_pause_ends_while_logs_are_written_and_another_folder_is_never_left_alone():
-    stage_empty_files("data")
+    stage_many("data/{}.fits", 20_000, 0)
     stage("data/old", 2000)
     run = Run(LOGS, "true")
     wait_until(lambda: "paused" in run.log())
@@ -82,25 +77,12 @@ def a_pause_ends_while_logs_are_written_and_another_folder_is_never_left_alone()
 @case
 def renames_during_a_flood_are_neither_production_nor_drainage():
     folders = ["stage", "stage/a", "stage/m/deep", "stage/z"]
-    for folder in folders + ["stage/set"]:
-        os.makedirs(folder, exist_ok=True)
-    for number in range(3000):
-        stage(f"m/{number}", 0)
-    for name in ("one", "two", "set/three"):
-        stage(name, 100)
+    make_folders(folders)
+    stage_many("m/{}", 3000, 0)
+    movers = stage_movers(100)
     run, _ = start_idle(LOGS)
-
-    paths, numbers = ["stage/one", "stage/two", "stage/set"], itertools.count()
     with flood("stage"):
-        for pause in (0, 0.002, 0.03):
-            deadline = time.monotonic() + 1
-            while time.monotonic() < deadline:
-                number = next(numbers)
-                mover, target = number % 3, f"{folders[number % 4]}/moved-{number}"
-                os.rename(paths[mover], target)
-                paths[mover] = target
-                if pause:
-                    time.sleep(pause)
+        storm(movers, lambda number: f"{folders[number % 4]}/moved-{number}", gaps=(0, 0.002, 0.03), seconds=1)
 
     run.cancel()
     assert run.reported("produced") == 0 and run.reported("drained") == 0

@@ -1,4 +1,5 @@
 """What the scripts in this folder share."""
+import itertools
 import os
 import re
 import shlex
@@ -90,6 +91,49 @@ def stage(name, size):
     """Creates or resizes a file in one step, so that no scan sees any size in between."""
     with open(f"stage/{name}", "ab") as file:
         file.truncate(size)
+
+
+def make_folders(paths):
+    for path in paths:
+        os.makedirs(path, exist_ok=True)
+
+
+def stage_many(name, count, size):
+    """Stages files in one folder. Each has its number in place of the {} in the name."""
+    make_folders([os.path.dirname(f"stage/{name}")])
+    for number in range(count):
+        stage(name.format(number), size)
+
+
+def stage_movers(size):
+    """Stages two files and a folder that has a third, and returns their paths for a storm."""
+    make_folders(["stage/set"])
+    for name in ("one", "two", "set/three"):
+        stage(name, size)
+    return ["stage/one", "stage/two", "stage/set"]
+
+
+def storm(paths, target, gaps=(0, 0.0002), seconds=2, relinked=None):
+    """Keeps renaming the paths in turn, and returns where they end up.
+
+    target(number) is the new path for each move. The storm lasts for `seconds` with each of the gaps
+    between moves. The one that starts at `relinked` is moved by linking it and removing its old name.
+    """
+    current, numbers = list(paths), itertools.count()
+    for gap in gaps:
+        deadline = time.monotonic() + seconds
+        while time.monotonic() < deadline:
+            number = next(numbers)
+            mover, new_path = number % len(paths), target(number)
+            if paths[mover] == relinked:
+                os.link(current[mover], new_path)
+                os.remove(current[mover])
+            else:
+                os.rename(current[mover], new_path)
+            current[mover] = new_path
+            if gap:
+                time.sleep(gap)
+    return current
 
 
 def write(path, text):

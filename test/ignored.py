@@ -1,13 +1,14 @@
 #!/usr/bin/env python3
 """Runs the built program on real folders that have ignored files in them."""
-import itertools
 import os
 import sys
 import time
 
 sys.dont_write_bytecode = True
 sys.path.insert(0, os.path.dirname(os.path.abspath(__file__)))
-from harness import MARKS, Run, case, check, stage, start_idle, wait_until
+from harness import (
+    MARKS, Run, case, check, make_folders, stage, stage_many, stage_movers, start_idle, storm, wait_until,
+)
 
 LOGS = f"{MARKS} --interval 20ms --lookahead 0s --ignore *.log"
 
@@ -86,30 +87,15 @@ def a_move_into_an_ignored_folder_that_can_be_read_isnt_drainage():
 
 @case
 def a_storm_of_renames_to_and_from_ignored_names_is_neither_production_nor_drainage():
+    def target(number):
+        return f"{folders[number % 4]}/{number}.{'log' if number % 5 < 2 else 'fits'}"
+
     folders = ["stage/a", "stage/m/notes", "stage/notes", "stage/z"]
-    for folder in folders + ["stage/set"]:
-        os.makedirs(folder)
-    for number in range(300):
-        stage(f"m/{number}", 1)
-    for name in ("one", "two", "set/three"):
-        stage(name, 1000)
+    make_folders(folders)
+    stage_many("m/{}", 300, 1)
+    movers = stage_movers(1000)
     run, _ = start_idle("--high 1P --low 1T --interval 1ms -v --ignore *.log --ignore notes")
-
-    paths, numbers = ["stage/one", "stage/two", "stage/set"], itertools.count()
-    for pause in (0, 0.0002):
-        deadline = time.monotonic() + 2
-        while time.monotonic() < deadline:
-            number = next(numbers)
-            mover, target = number % 3, f"{folders[number % 4]}/{number}.{'log' if number % 5 < 2 else 'fits'}"
-            if mover == 1:
-                os.link(paths[mover], target)
-                os.remove(paths[mover])
-            else:
-                os.rename(paths[mover], target)
-            paths[mover] = target
-            if pause:
-                time.sleep(pause)
-
+    paths = storm(movers, target, relinked="stage/two")
     run.cancel()
     counted = [path for path in paths if "notes" not in path and not path.endswith(".log")]
     assert run.reported("produced") == 0 and run.reported("drained") == 0
@@ -119,27 +105,13 @@ def a_storm_of_renames_to_and_from_ignored_names_is_neither_production_nor_drain
 @case
 def a_file_whose_one_counted_name_keeps_moving_never_leaves_the_backlog():
     folders = ["stage/a", "stage/m/deep", "stage/z"]
-    for folder in folders:
-        os.makedirs(folder)
-    for number in range(300):
-        stage(f"m/{number}.log", 1)
-    path = "stage/moving"
-    os.link("stage/m/150.log", path)
+    make_folders(folders)
+    stage_many("m/{}.log", 300, 1)
+    os.link("stage/m/150.log", "stage/moving")
     stage("moving", 900)
     run = Run("--high 800 --low 500 --interval 1ms -v --ignore *.log", "true")
     wait_until(lambda: "paused" in run.log())
-
-    numbers = itertools.count()
-    for pause in (0, 0.0002):
-        deadline = time.monotonic() + 2
-        while time.monotonic() < deadline:
-            number = next(numbers)
-            target = f"{folders[number % 3]}/moved-{number}"
-            os.rename(path, target)
-            path = target
-            if pause:
-                time.sleep(pause)
-
+    storm(["stage/moving"], lambda number: f"{folders[number % 3]}/moved-{number}")
     run.cancel()
     assert all("paused: backlog 900 B" in line for line in run.log().splitlines() if "filling" in line)
 

@@ -1,6 +1,5 @@
 #!/usr/bin/env python3
 """Runs the built program on real folders that have unfinished files in them."""
-import itertools
 import os
 import signal
 import sys
@@ -8,7 +7,9 @@ import time
 
 sys.dont_write_bytecode = True
 sys.path.insert(0, os.path.dirname(os.path.abspath(__file__)))
-from harness import MARKS, Run, case, check, process_state, stage, wait_until
+from harness import (
+    MARKS, Run, case, check, make_folders, process_state, stage, stage_many, stage_movers, storm, wait_until,
+)
 
 MIB = 1 << 20
 
@@ -90,27 +91,14 @@ def ctrl_z_starts_the_wait_to_give_up_over():
 @case
 def a_storm_of_renames_never_makes_a_finished_file_look_stuck():
     folders = ["stage/a", "stage/m/deep", "stage/z"]
-    for folder in folders + ["stage/set"]:
-        os.makedirs(folder)
-    for number in range(300):
-        stage(f"m/{number}.part", 1)
+    make_folders(folders)
+    stage_many("m/{}.part", 300, 1)
+    movers = stage_movers(1000)
     for name in ("one", "two", "set/three"):
-        stage(name, 1000)
         os.link(f"stage/{name}", f"stage/m/{os.path.basename(name)}.part")
     run = Run("--high 1000 --low 301 --interval 1ms --unfinished *.part --give-up 0s", "true")
     wait_until(lambda: "paused" in run.log())
-
-    paths, numbers = ["stage/one", "stage/two", "stage/set"], itertools.count()
-    for pause in (0, 0.0002):
-        deadline = time.monotonic() + 2
-        while time.monotonic() < deadline:
-            number = next(numbers)
-            mover, target = number % 3, f"{folders[number // 3 % 3]}/moved-{number}"
-            os.rename(paths[mover], target)
-            paths[mover] = target
-            if pause:
-                time.sleep(pause)
-
+    storm(movers, lambda number: f"{folders[number // 3 % 3]}/moved-{number}")
     run.cancel()
     assert "stuck" not in run.log()
 
