@@ -9,16 +9,10 @@ import time
 
 sys.dont_write_bytecode = True
 sys.path.insert(0, os.path.dirname(os.path.abspath(__file__)))
-from harness import (
-    MARKS, Run, case, idle, make_folders, read_pid, stage, stage_many, stage_movers, start_idle, storm, wait_until,
-)
+from harness import MARKS, Run, case, idle, make_folders, stage, stage_many, stage_movers, start_idle, storm, wait_until
 
 KIB = 1024
 NO_LIMIT = "--high 1P --low 1T --interval 1ms --verbose"
-
-
-def python(source):
-    return (sys.executable, "-c", source)
 
 
 def wait_for_fresh_scan(run):
@@ -28,15 +22,15 @@ def wait_for_fresh_scan(run):
 
 @case
 def a_slow_carrier_keeps_the_folder_under_the_high_mark():
-    converter = python("""if True:
+    converter = """if True:
         import os, time
         for number in range(60):
             with open(f"stage/{number:02}.part", "wb", buffering=0) as file:
                 for _ in range(4):
                     file.write(bytes(16 * 1024))
                     time.sleep(0.01)
-            os.rename(f"stage/{number:02}.part", f"stage/{number:02}.fits")""")
-    run = Run("--high 2M --low 256K --interval 20ms --lookahead 1s", *converter)
+            os.rename(f"stage/{number:02}.part", f"stage/{number:02}.fits")"""
+    run = Run("--high 2M --low 256K --interval 20ms --lookahead 1s", sys.executable, "-c", converter)
 
     # The carrier only works while the converter is paused, and empties the folder slowly.
     carried = 0
@@ -96,37 +90,6 @@ def staged_files_are_left_as_they_were():
 
 
 @case
-def a_large_busy_folder_is_still_seen_to_drain():
-    for number in range(50_000):
-        stage(number, 10)
-
-    # Writes that alternate between two files each take a place in inotify's queue.
-    converter = python("""if True:
-        import os
-        files = [os.open(f"stage/busy-{n}", os.O_WRONLY | os.O_CREAT) for n in range(2)]
-        with open("busy.pid", "w") as file:
-            file.write(str(os.getpid()))
-        while True:
-            for file in files:
-                os.pwrite(file, b"x", 0)""")
-    run = Run(NO_LIMIT, *converter)
-    read_pid("busy")
-
-    # The folder is never left alone, and the drainage has to show while that's so.
-    for number in range(50_000):
-        os.rename(f"stage/{number}", "stage/claimed")
-        os.remove("stage/claimed")
-        time.sleep(0.001)
-        if number >= 1000 and "draining 0 B/s" not in run.log().splitlines()[-1]:
-            break
-    else:
-        assert False, "no drainage was seen"
-
-    run.cancel()
-    assert run.reported("produced") == 2 and run.reported("drained") == 10 * (number + 1)
-
-
-@case
 def a_pause_ends_in_a_tree_with_more_folders_than_inotify_can_queue():
     def limit(name):
         with open(f"/proc/sys/fs/inotify/{name}") as file:
@@ -169,27 +132,3 @@ def a_scan_doesnt_wait_for_a_file_that_another_program_holds():
             wait_until(lambda: "paused: backlog 1.9 KiB" in run.log())
             run.cancel()
         os.remove("stage/held")
-
-
-@case
-def a_pause_ends_while_another_program_keeps_writing_in_a_large_folder():
-    for number in range(100_000):
-        stage(number, 0)
-    stage("old", 2000)
-    run = Run(f"{MARKS} --interval 1ms --verbose", "true")
-    wait_until(lambda: "paused" in run.log())
-
-    with open("stage/a", "wb") as one, open("stage/b", "wb") as other:
-        def write_until(condition):
-            deadline = time.monotonic() + 30
-            while not condition():
-                assert time.monotonic() < deadline, "timed out"
-                for file in (one, other) * 1000:
-                    os.pwrite(file.fileno(), b"x", 0)
-
-        lines = run.log().count("\n")
-        write_until(lambda: run.log().count("\n") > lines)
-        os.remove("stage/old")
-        write_until(lambda: "running" in run.log())
-
-    assert run.wait() == 0

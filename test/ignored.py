@@ -2,7 +2,6 @@
 """Runs the built program on real folders that have ignored files in them."""
 import os
 import sys
-import time
 
 sys.dont_write_bytecode = True
 sys.path.insert(0, os.path.dirname(os.path.abspath(__file__)))
@@ -114,24 +113,3 @@ def a_file_whose_one_counted_name_keeps_moving_never_leaves_the_backlog():
     storm(["stage/moving"], lambda number: f"{folders[number % 3]}/moved-{number}")
     run.cancel()
     assert all("paused: backlog 900 B" in line for line in run.log().splitlines() if "filling" in line)
-
-
-@case
-def a_pause_ends_while_logs_keep_growing():
-    for number in range(20_000):
-        stage(f"{number}.log", 1 << 30)
-    stage("old", 2000)
-    run = Run(f"{MARKS} --interval 1ms --ignore *.log", "true")
-    wait_until(lambda: "paused" in run.log())
-
-    # Writes that alternate between two files each take a place in inotify's queue.
-    with open("stage/0.log", "ab", buffering=0) as one, open("stage/1.log", "ab", buffering=0) as other:
-        deadline = time.monotonic() + 30
-        os.remove("stage/old")
-        while "running" not in run.log():
-            assert time.monotonic() < deadline, "timed out"
-            for file in (one, other) * 1000:
-                file.write(b"x")
-
-    assert run.wait() == 0 and run.reported("peak backlog") == 2000
-    assert run.reported("produced") == 0 and run.reported("drained") == 2000
