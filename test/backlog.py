@@ -9,7 +9,9 @@ import time
 
 sys.dont_write_bytecode = True
 sys.path.insert(0, os.path.dirname(os.path.abspath(__file__)))
-from harness import MARKS, Run, case, idle, make_folders, stage, stage_many, stage_movers, start_idle, storm, wait_until
+from harness import (
+    MARKS, Run, case, check, idle, make_folders, stage, stage_many, stage_movers, start_idle, storm, wait_until, write,
+)
 
 KIB = 1024
 NO_LIMIT = "--high 1P --low 1T --interval 1ms --verbose"
@@ -70,6 +72,23 @@ def a_new_file_in_an_old_inode_is_production():
     wait_for_fresh_scan(run)
     run.cancel()
     assert run.reported("produced") == 3000 and run.reported("drained") == 5000
+
+
+@case
+def a_second_name_adds_nothing_and_links_are_not_followed():
+    os.mkdir("outside")
+    write("outside/c.fits", "abcdefg")
+    script = ("ln stage/a.fits stage/b.fits; ln -s ../outside stage/folder; ln -s ../outside/c.fits stage/c.fits; "
+              "sleep 0.2; echo done")
+    check(f"{MARKS} --interval 20ms", "sh", "-c", script,
+          files={"a.fits": 10}, exit_code=0, output="done\n", logs="peak backlog: 10 bytes (10 B)")
+
+
+@case
+def a_file_that_is_replaced_or_moved_out_is_drainage():
+    script = "mv stage/a.fits stage/night/b.fits; sleep 0.2; mv stage/c.fits sent.fits; sleep 0.2; echo done"
+    check(f"{MARKS} --interval 20ms", "sh", "-c", script, files={"a.fits": 10, "night/b.fits": 3, "c.fits": 4},
+          exit_code=0, output="done\n", logs="drained: 7 bytes (7 B)")
 
 
 @case

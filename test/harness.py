@@ -70,13 +70,13 @@ def start_idle(options, prelude="", **settings):
     return Run(options, *idle(prelude), **settings), read_pid("idle")
 
 
-def check(options, *command, files={}, exit_code, output="", logs):
+def check(options, *command, files={}, input="", exit_code, output="", logs):
     """Stages files of these sizes, and runs the built program to its end."""
     for name, size in files.items():
-        os.makedirs(os.path.dirname(f"stage/{name}"), exist_ok=True)
+        make_folders([os.path.dirname(f"stage/{name}")])
         stage(name, size)
     words = [PROGRAM, *arguments(options, command)]
-    run = subprocess.run(words, stdin=subprocess.DEVNULL, capture_output=True, text=True, timeout=20)
+    run = subprocess.run(words, input=input, capture_output=True, text=True, timeout=20)
     assert (run.returncode, run.stdout) == (exit_code, output) and logs in run.stderr, run
 
 

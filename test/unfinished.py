@@ -63,6 +63,13 @@ def giving_up_lets_the_converter_clean_up():
 
 
 @case
+def giving_up_kills_a_converter_that_outlasts_its_grace_period():
+    script = "trap 'echo asked' TERM; head -c 2000 /dev/zero > stage/a.part; while :; do sleep 0.05; done"
+    check(f"{MARKS} --interval 20ms --unfinished *.part --give-up 0s --grace 1s", "sh", "-c", script,
+          exit_code=124, output="asked\n", logs="gave up")
+
+
+@case
 def a_file_with_a_finished_name_is_finished():
     script = ("head -c 50 /dev/zero > stage/b.fits; sleep 0.2; ln stage/b.fits stage/b.part; sleep 0.2; "
               "mv stage/a.part stage/a.fits; echo done")
