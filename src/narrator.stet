@@ -1,11 +1,10 @@
 // Words the log, and keeps it from repeating itself.
 import system
-import ./config { Settings }
 import ./forecast { Forecast }
 import ./gauge { Gauge }
 import ./logbook { Logbook }
 import ./outcome { Outcome }
-import ./policy { Marks, Reading, State }
+import ./policy { Reading, State }
 import ./sizes
 
 // How long the converter waits, with nothing draining, before the log says so.
@@ -14,7 +13,6 @@ const stall_time = 1m
 pub type Narrator {
   log: Logbook,
   is_verbose: Bool,
-  marks: Marks,
   // Only `tell_scan` and `tell_failed_scan` change the rest.
   scan_failure: Text? = none,      // why the latest scan failed, which has been logged
   has_logged_stuck: Bool = false,  // in this pause
@@ -27,13 +25,8 @@ pub table Hold | reason: Str {
   suspended    | "the wrapper is suspended"
 }
 
-pub fn Narrator.open(settings: Settings) -> Narrator {
-  Narrator {
-    log: Logbook.open(),
-    is_verbose: settings.is_verbose,
-    marks: settings.marks,
-    stall_line_due: Clock.monotonic() + stall_time,
-  }
+pub fn Narrator.open(is_verbose: Bool) -> Narrator {
+  Narrator { log: Logbook.open(), is_verbose, stall_line_due: Clock.monotonic() + stall_time }
 }
 
 pub fn Narrator.tell_state(edit self, state: State, reading: Reading, rates: Forecast) {
@@ -56,11 +49,12 @@ pub fn Narrator.tell_scan(
   @scan_failure = none
   if @is_verbose and state == previous { @tell_state(state, reading, gauge.forecast) }
 
+  marks = gauge.settings.marks
   if state is not :paused {
     @has_logged_stuck = false
-  } else if policy.is_stuck(previous, reading, @marks) and not @has_logged_stuck {
+  } else if policy.is_stuck(previous, reading, marks) and not @has_logged_stuck {
     unfinished = reading.unfinished else panic("only unfinished files make a run stuck")
-    @log.add("stuck: unfinished {sizes.show(unfinished)}, low mark {sizes.show(@marks.low)}")
+    @log.add("stuck: unfinished {sizes.show(unfinished)}, low mark {sizes.show(marks.low)}")
     @has_logged_stuck = true
   }
 

@@ -70,7 +70,7 @@ pub fn run(folder: Path, take command: exec.Command, settings: Settings) -> Outc
     gauge: Gauge.open(folder, settings),
     gate: Gate.new(command, settings.marks),
     tally: Tally.new(settings.marks.high, Clock.monotonic()),
-    narrator: Narrator.open(settings),
+    narrator: Narrator.open(settings.is_verbose),
   }
 
   sockets.receive_signals(requests.signal_kinds, signals => {
