@@ -27,26 +27,22 @@ if ignored files are the cause. README.md gives that limit and the others.
 - A file counts by its length, and not by the blocks that it takes up. Links below the folder aren't
   followed, but other disks mounted there are counted.
 - Unless it's ignored there, a file that's moved into the folder is production, and one that's moved
-  out, shrinks or is replaced by a rename is drainage. A file that comes and goes between two scans
-  is in neither total.
+  out, shrinks or is replaced by a rename is drainage.
 - Adding or removing a hard link that changes whether a file is ignored is in neither total, and nor
   is a change of size between the two scans on either side of such a link or rename. So the report's
   totals needn't add up to the change in the backlog.
 - A file that a scan sees under any name that isn't ignored counts in that scan, at the size that it
   had under that name. If the name is also outside every piece, the file is finished in that scan,
   even if it's renamed into a piece meanwhile, and adds nothing to a piece that it's linked into.
-- On a disk that keeps no birth times, a new file that gets the inode of one removed since the last
-  scan can't be told from a rename. The backlog is still right, but both totals and rates are low.
 
 ### Scans
 - A scan fails if the folder, or a subfolder that isn't ignored, can't be read, apart from a
   lost+found at the top, or can't be watched: inotify has too few watches, its path is over about
   4,000 bytes, or it has just been replaced by a link that leads outside. Until the first complete
-  scan, that ends the run with 125. Later it *holds* the converter until a scan works, which needn't
-  be below the low mark.
+  scan, that ends the run with 125. A converter that later failures have held goes on once a scan
+  works, which needn't be below the low mark.
 - An ignored name that can't even be looked at, such as a dead mount, is passed over, as an ignored
   folder that can't be read is. Nothing is logged for either.
-- Endless renames in an ignored folder can leave a scan incomplete.
 
 ### Pauses
 - If the first complete scan finds the folder over the high mark, that's a pause: the converter
@@ -55,10 +51,8 @@ if ignored files are the cause. README.md gives that limit and the others.
 - A pause waits up to 1 s in all for parents to stop. Then rule 2 comes before rule 4, and their
   children are stopped anyway. A resume waits as long for parents like `script` to stop themselves,
   and there are no scans meanwhile. A shell with job control can see one that does so later.
-- A resume continues every process of the converter, even one that was stopped before the pause.
-  Some get SIGCONT twice.
+- A resume may send SIGCONT twice to some of the converter's processes.
 - A converter that someone else continues during a pause is stopped again at the next scan.
-- A process that has become another user's, as under sudo, can't be paused, and is passed over.
 
 ### Pieces and giving up
 - A file with names in several pieces counts in just one of them, the last that the scan came to. A
@@ -77,14 +71,10 @@ if ignored files are the cause. README.md gives that limit and the others.
   the converter has ended by then, the run ends with its exit code.
 - A warning is passed on even in a cancel's grace period. Like SIGCONT, it brings the next scan
   forward. Repeats that come together are merged.
-- SIGSTOP, SIGTTIN and SIGTTOU stop only the wrapper, and the converter runs on unwatched. In a
-  terminal's background, start it after `trap '' TTIN TTOU`.
 - A canceled converter isn't paused again, but the scans go on, and count toward the report.
 - The run lasts until every process that the converter started has ended, even a daemon.
 - If the wrapper can't signal the converter, it kills it, reports, and exits with 125. If the
   wrapper is killed, the converter is too, and there's no report.
-- If the wrapper's helper process, stet-exec, is killed, the converter's descendants can be left
-  behind, even paused.
 
 ### Streams and the log
 - The converter shares the wrapper's streams, but gets no input if that would be a terminal.
